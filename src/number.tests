@@ -1,0 +1,18 @@
+fn reread(text: Str) -> Text? { Number.parse(text).map(number => "{number}") }
+
+test "zeros at the front are dropped, and others are kept" {
+  expect reread("00500") == "500"
+  expect reread("000") == "0"
+  expect "{Number([])}" == "0"
+}
+
+test "commas have to be in their usual places" {
+  expect reread("12,345,678") == "12345678"
+  expect reread(each("1,5", "1234,567", ",123", "123,", "1,,234", "1,2345")) is none
+}
+
+test "anything but digits is refused" {
+  expect reread(each("", "-1", "+1", "1.5", "1 2", "a", "٣")) is none
+}
+
+test "a number reads back as it was written" (n: u64) { expect reread("{n}") == "{n}" }

@@ -1,0 +1,35 @@
+// Facts about place value, which the proofs of the three methods share.
+part of number
+
+pub proof fn same_below(a: [Int], b: [Int], place: Int) {
+  require every i in 0..place { (a.get(i) else 0) == (b.get(i) else 0) }
+  claim value_below(a, place) == value_below(b, place)
+
+  if place > 0 { same_below(a, b, place - 1) }
+}
+
+pub proof fn nothing_further_left(columns: [Int], place: Int) {
+  require place >= columns.size
+  claim value_below(columns, place) == value(columns)
+
+  if place > columns.size { nothing_further_left(columns, place - 1) }
+}
+
+pub proof fn write_on_the_left(columns: [Int], digit: Int) {
+  claim value(columns + [digit]) == value(columns) + digit * unit(columns.size)
+
+  same_below(columns + [digit], columns, columns.size)
+}
+
+pub proof fn below_one_unit(digits: [Digit], place: Int) {
+  claim 0 <= value_below(digits, place) < unit(place)
+
+  if place > 0 { below_one_unit(digits, place - 1) }
+}
+
+pub proof fn at_least_its_first_digit(number: Number) {
+  claim number.value() >= 0
+  claim if number.digits != [0] { number.value() >= unit(number.digits.size - 1) }
+
+  below_one_unit(number.digits, number.digits.size - 1)
+}
