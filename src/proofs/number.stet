@@ -33,3 +33,26 @@ pub proof fn at_least_its_first_digit(number: Number) {
 
   below_one_unit(number.digits, number.digits.size - 1)
 }
+
+pub proof fn grows_leftward(digits: [Digit], from: Int, to: Int) {
+  require from <= to
+  decreases to - from
+  claim value_below(digits, from) <= value_below(digits, to)
+
+  if from < to { grows_leftward(digits, from, to - 1) }
+}
+
+pub proof fn only_zeros_between(columns: [Int], from: Int, to: Int) {
+  require 0 <= from <= to <= columns.size, every i in from..to { columns[i] == 0 }
+  claim value_below(columns, to) == value_below(columns, from)
+
+  if from < to { only_zeros_between(columns, from, to - 1) }
+}
+
+pub proof fn change_one_column(columns: [Int], at: Int, amount: Int, place: Int) {
+  require 0 <= at < columns.size
+  claim value_below(columns.with_item_at(at, columns[at] + amount), place)
+    == value_below(columns, place) + if at < place { amount * unit(at) } else { 0 }
+
+  if place > 0 { change_one_column(columns, at, amount, place - 1) }
+}

@@ -1,0 +1,166 @@
+// Column subtraction, in which a column that's too small borrows from the top number's next one.
+import ./habit { Habit }
+import ./number { Digit, Number, digit_at, unit, value, value_below }
+
+// `top` is what the column holds now, after any borrowing.
+pub data Column { place: Size, top: Int, bottom: Digit }
+
+// A column of the top number that has been crossed out and rewritten.
+pub data Rewrite { place: Size, was: Int, now: Int }
+
+pub type Move =
+  | too_small(Column)
+  | borrow(lender: Rewrite, borrower: Rewrite)
+  | take_away(Column, Digit)
+  // Only habits make the rest.
+  | rewrite_for_free(Rewrite)
+  | take_upside_down(Column, Digit)
+  | give_up(Column)
+
+pub data Work { moves: List<Move>, difference: Number }
+
+// Returns none if the method gets stuck, as when there's nothing left to borrow from.
+pub fn work(top: Number, bottom: Number, habit: Habit?) -> Work? {
+  claim terminates
+  claim if habit is none { (result is none) == (top.value() < bottom.value()) }
+  claim if habit is none and result is some(done) {
+    done.difference.value() == top.value() - bottom.value()
+  }
+
+  width = max(top.digits.size, bottom.digits.size)
+  var tops: List<Int> = List.filled_by(width, place => Int(digit_at(top.digits, place)))
+  var moves = List<Move>(), digits = List<Digit>()
+  proof number.same_below(tops, top.digits, width)
+  proof number.nothing_further_left(top.digits, width)
+  proof number.nothing_further_left(bottom.digits, width)
+
+  for place in 0..width {
+    invariant tops.size == width and digits.size == place
+    invariant if habit is none {
+      every i in place..width { 0 <= tops[i] <= 9 }
+    }
+
+    invariant if habit is none { value(tops) == top.value() }
+    invariant if habit is none {
+      value(digits) == value_below(tops, place) - value_below(bottom.digits, place)
+    }
+
+    var column = Column { place, top: tops[place], bottom: digit_at(bottom.digits, place) }
+    if column.top < column.bottom {
+      moves.push(:too_small(column))
+      if instead_of_borrowing(column, habit) is some((move, digit)) {
+        moves.push(move)
+        digits.push(digit)
+        continue
+      }
+
+      spec before = tops
+      if not borrow(edit tops, place, habit, edit moves) {
+        proof number.below_one_unit(digits, place)
+        proof number.grows_leftward(bottom.digits, place + 1, width)
+        prove if habit is none { value(tops) == value_below(tops, place + 1) } by {
+          number.only_zeros_between(tops, place + 1, width)
+        }
+
+        prove (column.bottom - column.top) * unit(place) >= unit(place)
+        return none
+      }
+
+      prove if habit is none { value_below(tops, place) == value_below(before, place) } by {
+        number.same_below(tops, before, place)
+      }
+
+      column.top = tops[place]
+    }
+
+    digit = try Digit.of(column.top - column.bottom)
+    moves.push(:take_away(column, digit))
+    proof number.write_on_the_left(digits, digit)
+    digits.push(digit)
+  }
+
+  proof number.below_one_unit(digits, width)
+  Work { moves, difference: Number(digits) }
+}
+
+// What a habit writes under a column that's too small, if it doesn't borrow there.
+fn instead_of_borrowing(column: Column, habit: Habit?) -> (Move, Digit)? {
+  gap = Digit(column.bottom - column.top)
+  match try habit {
+    :smaller_from_larger => (:take_upside_down(column, gap), gap)
+    :zero_minus_n_is_n if column.top == 0 => (:take_upside_down(column, gap), gap)
+    :zero_if_too_small => (:give_up(column), 0)
+    :zero_minus_n_is_zero if column.top == 0 => (:give_up(column), 0)
+    else => none
+  }
+}
+
+// Adds ten to the column at `place`. Returns false if no column can lend.
+fn borrow(edit tops: List<Int>, place: Size, habit: Habit?, edit moves: List<Move>) -> Bool {
+  require place < tops.size
+  claim tops.size == (old tops).size
+  claim if habit is none and not result {
+    tops == old tops and every i in place + 1..tops.size { tops[i] == 0 }
+  }
+
+  claim if habit is none and result {
+    value(tops) == value(old tops)
+      and tops[place] == (old tops)[place] + 10
+      and every i in 0..place { tops[i] == (old tops)[i] }
+  }
+
+  claim if habit is none and (every i in place..tops.size { 0 <= (old tops)[i] <= 9 }) {
+    every i in place + 1..tops.size { 0 <= tops[i] <= 9 }
+  }
+
+  next = place + 1
+  if habit == :borrows_for_free or (habit == :stops_at_zero and tops.get(next) == 0) {
+    moves.push(:rewrite_for_free(add(edit tops, place, 10)))
+    return true
+  }
+
+  lender = next + (tops[next..].find_where(top => top != 0) else return false)
+  if habit == :jumps_over_zeros {
+    moves.push(:borrow(add(edit tops, lender, -1), add(edit tops, place, 10)))
+    return true
+  }
+
+  if habit == :zeros_to_nines and lender > next {
+    for zero in reverse next..lender { moves.push(:rewrite_for_free(add(edit tops, zero, 9))) }
+    moves.push(:rewrite_for_free(add(edit tops, place, 10)))
+    return true
+  }
+
+  // The ten is handed down one column at a time.
+  for to in reverse place..lender {
+    invariant tops.size == (old tops).size
+    invariant if habit is none { value(tops) == value(old tops) }
+    invariant if habit is none {
+      every i in 0..tops.size {
+        tops[i]
+          == (old tops)[i]
+            + (if to <= i < lender { 10 } else { 0 })
+            - (if to < i <= lender { 1 } else { 0 })
+      }
+    }
+
+    if habit == :zeros_to_tens and to + 1 < lender {
+      moves.push(:rewrite_for_free(add(edit tops, to, 10)))
+    } else {
+      moves.push(:borrow(add(edit tops, to + 1, -1), add(edit tops, to, 10)))
+    }
+  }
+
+  true
+}
+
+fn add(edit tops: List<Int>, place: Size, amount: Int) -> Rewrite {
+  require place < tops.size
+  claim tops == (old tops).with_item_at(place, (old tops)[place] + amount)
+  claim value(tops) == value(old tops) + amount * unit(place)
+
+  proof number.change_one_column(tops, place, amount, tops.size)
+  was = tops[place]
+  tops[place] += amount
+  Rewrite { place, was, now: tops[place] }
+}
