@@ -11,4 +11,14 @@ pub table Habit        | title: Str {
   zeros_to_tens        | "Leaves 0s as 10s when borrowing across them"
   jumps_over_zeros     | "Jumps over 0s to borrow, leaving them as 0"
   stops_at_zero        | "Borrows from a 0 and changes nothing"
+
+  forgets_carry | "Forgets to add the carry"
+  adds_carry_first | "Adds the carry before multiplying"
+  never_carries | "Writes each product whole, with no carrying"
+  carries_wrong_digit | "Writes the tens and carries the ones"
+  times_zero_is_n | "Thinks that multiplying by 0 changes nothing"
+  no_placeholder | "Doesn't move later rows to the left"
+  column_by_column | "Multiplies column by column, as if adding"
+  ones_digit_only | "Multiplies by the ones digit only"
+  adds_without_carry | "Forgets to carry when adding the rows"
 }

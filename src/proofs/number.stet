@@ -56,3 +56,10 @@ pub proof fn change_one_column(columns: [Int], at: Int, amount: Int, place: Int)
 
   if place > 0 { change_one_column(columns, at, amount, place - 1) }
 }
+
+pub proof fn units_multiply(a: Int, b: Int) {
+  require a >= 0, b >= 0
+  claim unit(a + b) == unit(a) * unit(b)
+
+  if b > 0 { units_multiply(a, b - 1) }
+}

@@ -1,0 +1,177 @@
+// Long multiplication: a row for each digit of the bottom number, and then the sum of the rows.
+import ./habit { Habit }
+import ./number { Digit, Number, digit_at, unit, value, value_below }
+
+// A digit of the problem, and the column that it's in.
+pub data Factor { place: Size, digit: Digit }
+
+// What became of a column's total. The digits are written leftward from `place`.
+pub data Written { total: Size, place: Size, digits: List<Digit>, carry: Size }
+
+pub data Product { row: Size, top: Factor, by: Factor, carry: Size, written: Written }
+pub data Sum { addends: List<Digit>, carry: Size, written: Written }
+
+pub type Move =
+  | start_row(by: Factor, zeros: Size)
+  | multiply(Product)
+  | start_adding(width: Size)
+  | add(Sum)
+
+pub data Work { moves: List<Move>, product: Number }
+
+// A row's digits, with the zeros that hold it in place.
+type Row = List<Digit>
+
+pub fn work(top: Number, bottom: Number, habit: Habit?) -> Work {
+  claim terminates
+  claim if habit is none { result.product.value() == top.value() * bottom.value() }
+
+  has_one_row = habit == :column_by_column or habit == :ones_digit_only
+  row_count = if has_one_row { 1 } else { bottom.digits.size }
+  var moves = List<Move>(), rows = List<Row>()
+  for row in 0..row_count {
+    invariant rows.size == row
+    invariant if habit is none {
+      rows.sum(each => value(each)) == top.value() * value_below(bottom.digits, row)
+    }
+
+    rows.push(multiply_row(top, bottom, row, habit, edit moves))
+  }
+
+  digits = if rows is [only] { only } else { add_rows(rows, habit, edit moves) }
+  Work { moves, product: Number(digits) }
+}
+
+fn multiply_row(
+  top: Number,
+  bottom: Number,
+  row: Size,
+  habit: Habit?,
+  edit moves: List<Move>,
+) -> Row {
+  require row < bottom.digits.size
+  claim if habit is none {
+    value(result) == top.value() * bottom.digits[row] * unit(row)
+  }
+
+  zeros = if habit == :no_placeholder { 0 } else { row }
+  if bottom.digits.size > 1 { moves.push(:start_row(factor(bottom, row), zeros)) }
+
+  is_by_column = habit == :column_by_column
+  width = if is_by_column { max(top.digits.size, bottom.digits.size) } else { top.digits.size }
+  var digits: Row = List.filled(zeros, 0), carry: Size = 0
+  proof number.only_zeros_between(digits, 0, zeros)
+  for place in 0..width {
+    invariant if habit is none and place < width { digits.size == row + place }
+    invariant if place == width { carry == 0 }
+    invariant if habit is none {
+      value(digits) + carry * unit(row + place)
+        == value_below(top.digits, place) * bottom.digits[row] * unit(row)
+    }
+
+    // Going column by column, the shorter number's first digit is used again and again.
+    above = factor(top, min(place, top.digits.size - 1))
+    by = factor(bottom, if is_by_column { min(place, bottom.digits.size - 1) } else { row })
+    total = column_product(above.digit, by.digit, carry, habit)
+    proof number.units_multiply(row, place)
+    written = if place == width - 1 or habit == :never_carries {
+      write_whole(edit digits, total)
+    } else if habit == :carries_wrong_digit and total >= 10 {
+      write(edit digits, total, Digit(total / 10), total % 10)
+    } else {
+      write(edit digits, total, total % 10, total / 10)
+    }
+
+    moves.push(:multiply(Product { row, top: above, by, carry, written }))
+    carry = written.carry
+  }
+
+  digits
+}
+
+fn factor(of: Number, place: Size) -> Factor { Factor { place, digit: of.digits[place] } }
+
+fn column_product(top: Digit, by: Digit, carry: Size, habit: Habit?) -> Size {
+  match habit {
+    :forgets_carry => top * by
+    :adds_carry_first => (top + carry) * by
+    :times_zero_is_n if top == 0 or by == 0 => max(top, by) + carry
+    else => top * by + carry
+  }
+}
+
+fn add_rows(rows: [Row], habit: Habit?, edit moves: List<Move>) -> List<Digit> {
+  claim if habit is none { value(result) == rows.sum(row => value(row)) }
+
+  width = rows.map(row => row.size).max() else 0
+  moves.push(:start_adding(width))
+  var digits = List<Digit>(), carry: Size = 0
+  for place in 0..width {
+    invariant if place < width { digits.size == place } else { carry == 0 }
+    invariant if habit is none {
+      value(digits) + carry * unit(place) == rows.sum(row => value_below(row, place))
+    }
+
+    addends = rows.filter_map(row => row.get(place))
+    total = rows.sum(row => Int(digit_at(row, place)))
+      + if habit == :adds_without_carry { 0 } else { carry }
+    proof one_more_column(rows, place)
+    written = if place == width - 1 {
+      write_whole(edit digits, total)
+    } else {
+      write(edit digits, total, total % 10, total / 10)
+    }
+
+    moves.push(:add(Sum { addends, carry, written }))
+    carry = written.carry
+  }
+
+  proof all_columns(rows, width)
+  digits
+}
+
+fn write(edit digits: List<Digit>, total: Size, digit: Digit, carry: Size) -> Written {
+  claim result.carry == carry and digits.size == (old digits).size + 1
+  claim value(digits) == value(old digits) + digit * unit((old digits).size)
+
+  proof number.write_on_the_left(digits, digit)
+  digits.push(digit)
+  Written { total, place: digits.size - 1, digits: [digit], carry }
+}
+
+// The last column has nowhere to carry to, so all of its total is written.
+fn write_whole(edit digits: List<Digit>, total: Size) -> Written {
+  claim result.carry == 0
+  claim value(digits) == value(old digits) + total * unit((old digits).size)
+
+  place = digits.size
+  var rest = total
+  loop {
+    invariant value(digits) + rest * unit(digits.size) == value(old digits) + total * unit(place)
+    decreases rest
+
+    proof number.write_on_the_left(digits, rest % 10)
+    digits.push(rest % 10)
+    rest /= 10
+    if rest == 0 {
+      return Written { total, place, digits: digits[place..], carry: 0 }
+    }
+  }
+}
+
+proof fn one_more_column(rows: [Row], place: Size) {
+  claim rows.sum(row => value_below(row, place + 1))
+    == rows.sum(row => value_below(row, place))
+      + rows.sum(row => Int(digit_at(row, place))) * unit(place)
+
+  if rows.size > 0 { one_more_column(rows[..rows.size - 1], place) }
+}
+
+proof fn all_columns(rows: [Row], width: Size) {
+  require every row in rows { row.size <= width }
+  claim rows.sum(row => value_below(row, width)) == rows.sum(row => value(row))
+
+  prove every row in rows { value_below(row, width) == value(row) } by {
+    number.nothing_further_left(row, width)
+  }
+}
