@@ -63,3 +63,16 @@ pub proof fn units_multiply(a: Int, b: Int) {
 
   if b > 0 { units_multiply(a, b - 1) }
 }
+
+pub proof fn write_on_the_right(columns: [Int], digit: Int) {
+  claim value([digit] + columns) == digit + 10 * value(columns)
+
+  shifted_below(columns, digit, columns.size)
+}
+
+proof fn shifted_below(columns: [Int], digit: Int, place: Int) {
+  require place >= 0
+  claim value_below([digit] + columns, place + 1) == digit + 10 * value_below(columns, place)
+
+  if place > 0 { shifted_below(columns, digit, place - 1) }
+}

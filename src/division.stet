@@ -1,0 +1,121 @@
+// Long division: divide, multiply, subtract and bring down, from the leftmost digit to the ones.
+import ./habit { Habit }
+import ./multiplication
+import ./number { Digit, Number, value }
+import ./subtraction
+
+// `part` is the number being divided, whose last digit is the dividend's at `place`. The divisor
+// goes into it `times` times, which uses up `product` and leaves `left`.
+pub data Round { place: Size, part: Number, times: Digit, product: Number, left: Number }
+
+pub type Move =
+  | look_further(Round)  // The divisor doesn't go into the first digits.
+  | divide(Round, written_at: Size)
+  | multiply(Round)
+  | subtract(Round)
+  | bring_down(place: Size, part: Number)
+  | write_remainder(Number)
+  // Only habits make the rest.
+  | skip_zero(Round)
+  | bring_down_alone(place: Size, forgotten: Number)
+  | drop_remainder(Number)
+
+pub data Work { moves: List<Move>, quotient: Number, remainder: Number }
+
+pub fn work(dividend: Number, divisor: Number, habit: Habit?) -> Work {
+  require not divisor.is_zero()
+  claim terminates
+  claim if habit is none {
+    result.quotient.value() * divisor.value() + result.remainder.value() == dividend.value()
+      and 0 <= result.remainder.value() < divisor.value()
+  }
+
+  multiples = times_table(divisor)
+  forgets = habit == :forgets_leftovers or habit == :divides_each_digit
+  var moves = List<Move>(), quotient = List<Digit>(), left = Number([])
+  proof number.at_least_its_first_digit(divisor)
+  for place in reverse 0..dividend.digits.size {
+    invariant 0 <= left.value() < divisor.value()
+    invariant if habit is none {
+      value(quotient) * divisor.value() + left.value() == value(dividend.digits[place..])
+    }
+
+    has_begun = not quotient.is_empty()
+    next = dividend.digits[place]
+    proof number.write_on_the_right(left.digits, next)
+    proof number.write_on_the_right(dividend.digits[place + 1..], next)
+    prove dividend.digits[place..] == [next] + dividend.digits[place + 1..]
+    var part = Number([next] + left.digits)
+    if has_begun and forgets and not left.is_zero() {
+      part = Number([next])
+      moves.push(:bring_down_alone(place, left))
+    } else if has_begun {
+      moves.push(:bring_down(place, part))
+    }
+
+    round = divide_once(place, part, multiples)
+    left = round.left
+    if round.times == 0 and not has_begun and place > 0 {
+      moves.push(:look_further(round))
+    } else if round.times == 0 and has_begun and skips_zero_at(place, habit) {
+      moves.push(:skip_zero(round))
+    } else if habit == :writes_backwards {
+      moves.push(:divide(round, quotient.size))
+      quotient.push(round.times)
+    } else {
+      moves.push(:divide(round, place))
+      proof number.write_on_the_right(quotient, round.times)
+      quotient = [round.times] + quotient
+    }
+
+    if round.times > 0 { moves.append([:multiply(round), :subtract(round)]) }
+  }
+
+  if not left.is_zero() {
+    if habit == :drops_remainder or habit == :divides_each_digit {
+      moves.push(:drop_remainder(replace(edit left, Number([]))))
+    } else {
+      moves.push(:write_remainder(left))
+    }
+  }
+
+  Work { moves, quotient: Number(quotient), remainder: left }
+}
+
+fn skips_zero_at(place: Size, habit: Habit?) -> Bool {
+  habit == :skips_zeros or (habit == :skips_last_zero and place == 0)
+}
+
+// The divisor times each digit.
+fn times_table(divisor: Number) -> List<Number> {
+  claim result.size == 10
+  claim every times in 0..10 { result[times].value() == times * divisor.value() }
+
+  var multiples = List<Number>()
+  for times in 0..10 {
+    invariant multiples.size == times
+    invariant every i in 0..times { multiples[i].value() == i * divisor.value() }
+
+    multiples.push(multiplication.work(divisor, Number([times]), none).product)
+  }
+
+  multiples
+}
+
+// Finds the largest multiple of the divisor that can be taken from `part`.
+fn divide_once(place: Size, part: Number, multiples: [Number]) -> Round {
+  require multiples.size == 10
+  claim result.product == multiples[result.times]
+  claim 0 <= result.left.value() == part.value() - result.product.value()
+  claim result.times == 9 or part.value() < multiples[result.times + 1].value()
+
+  for times in reverse 0..10 {
+    invariant times == 10 or part.value() < multiples[times].value()
+
+    if subtraction.work(part, multiples[times], none) is some(done) {
+      return Round { place, part, times, product: multiples[times], left: done.difference }
+    }
+  }
+
+  panic("0 can be taken from any number")
+}

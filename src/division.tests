@@ -1,0 +1,40 @@
+import ./helpers { number_of }
+
+fn answer(dividend: i128, divisor: i128, habit: Habit?) -> Text {
+  done = work(number_of(dividend), number_of(divisor), habit)
+  "{done.quotient} r {done.remainder}"
+}
+
+test "the right method gives the quotient and the remainder" (dividend: u64, less_one: u32) {
+  divisor = i128(less_one) + 1
+  expect answer(dividend, divisor, none) == "{dividend / divisor} r {dividend % divisor}"
+}
+
+test "a dividend may be smaller than its divisor, or 0" {
+  expect answer(17, 250, none) == "0 r 17"
+  expect answer(0, 7, none) == "0 r 0"
+}
+
+// These answers were worked by hand.
+test "each habit goes wrong in its own way" {
+  expect answer(7211, 3, none) == "2403 r 2"
+  expect answer(7211, 3, :skips_zeros) == "243 r 2"
+  expect answer(7211, 3, :drops_remainder) == "2403 r 0"
+  expect answer(7211, 3, :forgets_leftovers) == "2000 r 1"
+  expect answer(7211, 3, :divides_each_digit) == "2000 r 0"
+  expect answer(7211, 3, :writes_backwards) == "3042 r 2"
+  expect answer(8042, 4, :skips_last_zero) == "201 r 2"
+  expect answer(8042, 4, :skips_zeros) == "21 r 2"
+}
+
+test "a child who forgets leftovers still starts with enough digits" {
+  expect answer(176, 2, :forgets_leftovers) == "83 r 0"
+}
+
+test "a quotient that's only 0 is written by any habit" {
+  expect answer(3, 7, each(:skips_zeros, :skips_last_zero)) == "0 r 3"
+}
+
+test "no habit panics" (dividend: u64, less_one: u16, habit: Habit) {
+  _ = answer(dividend, i128(less_one) + 1, habit)
+}
