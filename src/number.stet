@@ -64,6 +64,6 @@ pub fn Number.is_zero(self) -> Bool {
 // A column to the left of a number's digits counts as 0.
 pub fn digit_at(digits: [Digit], place: Size) -> Digit { digits.get(place) else 0 }
 
-Number is Shown {
+pub Number is Shown {
   fn text(self) -> Text { @digits.reversed().map(digit => "{digit}").join("") }
 }

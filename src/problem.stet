@@ -1,0 +1,91 @@
+// A homework problem of any of the three kinds, and the answer that a method gives for it.
+import ./division
+import ./habit { Habit }
+import ./multiplication
+import ./number { Number }
+import ./subtraction
+
+pub table Operator | sign: Str {
+  minus            | "−"
+  times            | "×"
+  divided_by       | "÷"
+}
+
+pub type Problem {
+  pub readonly first: Number,
+  pub readonly operator: Operator,
+  pub readonly second: Number,
+}
+  claim has_answer(@first, @operator, @second)
+
+// The remainder is 0 unless there's one from a division.
+pub data Answer { number: Number, remainder: Number = Number([]) }
+
+pub type Work =
+  | subtraction(subtraction.Work)
+  | multiplication(multiplication.Work)
+  | division(division.Work)
+
+pub spec fn has_answer(first: Number, operator: Operator, second: Number) -> Bool {
+  match operator {
+    :minus => first.value() >= second.value()
+    :times => true
+    :divided_by => second.value() != 0
+  }
+}
+
+// What arithmetic says, with no thought of digits or columns.
+pub spec fn is_exact(problem: Problem, answer: Answer) -> Bool {
+  (a, b) = (problem.first.value(), problem.second.value())
+  (n, remainder) = (answer.number.value(), answer.remainder.value())
+  match problem.operator {
+    :minus => n == a - b and remainder == 0
+    :times => n == a * b and remainder == 0
+    :divided_by => n * b + remainder == a and 0 <= remainder < b
+  }
+}
+
+// Returns none for a subtraction that would go below 0, or a division by 0.
+pub fn Problem.new(first: Number, operator: Operator, second: Number) -> Problem? {
+  claim (result is not none) == has_answer(first, operator, second)
+  claim if result is some(made) {
+    made.first == first and made.operator == operator and made.second == second
+  }
+
+  if operator == :minus and subtraction.work(first, second, none) is none { return none }
+  if operator == :divided_by and second.is_zero() { return none }
+  Problem { first, operator, second }
+}
+
+// Works the problem with a habit, or rightly if there's none. A habit of another operation changes
+// nothing. Returns none if the habit gets stuck.
+pub fn Problem.work(self, habit: Habit?) -> Work? {
+  claim terminates
+  claim if habit is none { result is some(done) and is_exact(self, done.answer()) }
+
+  match @operator {
+    :minus => :subtraction(try subtraction.work(@first, @second, habit))
+    :times => :multiplication(multiplication.work(@first, @second, habit))
+    :divided_by => :division(division.work(@first, @second, habit))
+  }
+}
+
+pub fn Problem.answer(self, habit: Habit?) -> Answer? { (try @work(habit)).answer() }
+
+pub fn Work.answer(self) -> Answer {
+  match self {
+    :subtraction(done) => Answer { number: done.difference }
+    :multiplication(done) => Answer { number: done.product }
+    :division(done) => Answer { number: done.quotient, remainder: done.remainder }
+  }
+}
+
+pub Problem is Shown {
+  fn text(self) -> Text { "{@first} {@operator.sign} {@second}" }
+}
+
+pub Answer is Shown {
+  fn text(self) -> Text {
+    if @remainder.is_zero() { "{@number}" } else { "{@number} r {@remainder}" }
+  }
+}

@@ -1,0 +1,48 @@
+// Reads what a parent types: a problem and the child's answer, such as "618 / 6 = 13 r 0".
+import ./number { Number }
+import ./problem { Answer, Operator, Problem }
+
+pub table Refusal | message: Str {
+  no_operator     | "Put -, x or / between two numbers, as in 503 - 278 = 375."
+  no_answer       | "Add = and the answer that your child wrote."
+  not_a_number    | "Use whole numbers only: two for the problem, and one for the answer."
+  stray_remainder | "Only a division can have a remainder."
+  below_zero      | "To subtract in columns, the larger number has to come first."
+  by_zero         | "Nothing can be divided by 0."
+}
+
+table operator_of(sign: Char) -> Operator? {
+  '-' or '−' or '–'        => :minus
+  'x' or 'X' or '*' or '×' => :times
+  '/' or ':' or '÷'        => :divided_by
+  else                     => none
+}
+
+pub fn read(line: Str) -> (Problem, Answer) {
+  (question, written) = line.cut('=')
+  problem = read_problem(question)
+  if written is not some(answer) or answer.is_blank() { fail Refusal.no_answer }
+  (problem, read_answer(answer, problem.operator))
+}
+
+fn read_problem(text: Str) -> Problem {
+  for sign in text.chars {
+    operator = operator_of(sign) else continue
+    (first, second) = text.cut_text("{sign}")
+    return Problem(read_number(first), operator, read_number(second else panic("it has the sign")))
+      else fail if operator == :minus { Refusal.below_zero } else { Refusal.by_zero }
+  }
+
+  fail Refusal.no_operator
+}
+
+fn read_answer(text: Str, operator: Operator) -> Answer {
+  lower = text.lower_ascii()
+  (whole, rest) = lower.cut('r')
+  number = read_number(whole)
+  remainder = rest else return Answer { number }
+  if operator != :divided_by { fail Refusal.stray_remainder }
+  Answer { number, remainder: read_number(remainder) }
+}
+
+fn read_number(text: Str) -> Number { Number.parse(text.trim()) else fail Refusal.not_a_number }
