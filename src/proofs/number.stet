@@ -76,3 +76,29 @@ proof fn shifted_below(columns: [Int], digit: Int, place: Int) {
 
   if place > 0 { shifted_below(columns, digit, place - 1) }
 }
+
+pub proof fn one_way_to_write(a: Number, b: Number) {
+  claim if a.value() == b.value() { a == b }
+
+  width = max(a.digits.size, b.digits.size)
+  nothing_further_left(a.digits, width)
+  nothing_further_left(b.digits, width)
+  same_digits(a.digits, b.digits, width)
+  prove if a.value() == b.value() {
+    digit_at(a.digits, width - 1) == digit_at(b.digits, width - 1)
+  }
+
+  prove if a.value() == b.value() { a.digits.size == b.digits.size }
+}
+
+proof fn same_digits(a: [Digit], b: [Digit], place: Int) {
+  claim if value_below(a, place) == value_below(b, place) {
+    every i in 0..place { (a.get(i) else 0) == (b.get(i) else 0) }
+  }
+
+  if place > 0 {
+    below_one_unit(a, place - 1)
+    below_one_unit(b, place - 1)
+    same_digits(a, b, place - 1)
+  }
+}

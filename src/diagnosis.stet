@@ -1,0 +1,99 @@
+// Marks a child's answers, and finds the habits that would reproduce the wrong ones.
+import ./habit { Habit }
+import ./number
+import ./problem { Answer, Problem, is_exact }
+
+pub type Entry {
+  pub readonly problem: Problem,
+  pub readonly written: Answer,
+  pub readonly right: Answer,
+  // The habits that give the child's answer, whether that's right or wrong.
+  agreeing: List<Habit>,
+}
+  claim is_exact(@problem, @right)
+  claim every habit: Habit { @agreeing.has(habit) == (@problem.answer(habit) == @written) }
+
+pub fn Entry.new(problem: Problem, written: Answer) -> Entry {
+  claim result.problem == problem and result.written == written
+
+  right = problem.answer(none) else panic("the right method never gets stuck")
+  agreeing = Habit.all.filter(habit => problem.answer(habit) == written)
+  Entry { problem, written, right, agreeing }
+}
+
+pub fn Entry.is_right(self) -> Bool {
+  claim result == is_exact(@problem, @written)
+
+  proof one_exact_answer(@problem, @written, @right)
+  @written == @right
+}
+
+pub fn Entry.is_explained_by(self, habit: Habit) -> Bool {
+  claim result == (not is_exact(@problem, @written) and @problem.answer(habit) == @written)
+
+  not @is_right() and @agreeing.has(habit)
+}
+
+// A right answer that the habit would have spoiled is a reason to doubt the habit.
+pub fn Entry.speaks_against(self, habit: Habit) -> Bool {
+  claim result == (is_exact(@problem, @written) and @problem.answer(habit) != @written)
+
+  @is_right() and not @agreeing.has(habit)
+}
+
+// How many entries a habit explains, and how many speak against it.
+pub data Finding { habit: Habit, explained: Size, against: Size }
+
+// The habits to suggest, with the likeliest first.
+pub fn findings(entries: [Entry]) -> List<Finding> {
+  claim every found in result {
+    found.explained >= 1
+      and found.explained == entries.count(entry => entry.is_explained_by(found.habit))
+      and found.against == entries.count(entry => entry.speaks_against(found.habit))
+  }
+
+  claim every habit: Habit {
+    if entries.any(entry => entry.is_explained_by(habit)) {
+      result.any(found => found.habit == habit)
+    }
+  }
+
+  // A child who got everything right is said to have no faulty habit.
+  claim if entries.all(entry => is_exact(entry.problem, entry.written)) { result.is_empty() }
+
+  var supported = List<Finding>()
+  for at, habit in Habit.all {
+    invariant every found in supported {
+      found.explained >= 1
+        and found.explained == entries.count(entry => entry.is_explained_by(found.habit))
+        and found.against == entries.count(entry => entry.speaks_against(found.habit))
+    }
+
+    invariant every i in 0..at {
+      if entries.any(entry => entry.is_explained_by(Habit.all[i])) {
+        supported.any(found => found.habit == Habit.all[i])
+      }
+    }
+
+    invariant if entries.all(entry => is_exact(entry.problem, entry.written)) {
+      supported.is_empty()
+    }
+
+    explained = entries.count(entry => entry.is_explained_by(habit))
+    against = entries.count(entry => entry.speaks_against(habit))
+    if explained > 0 { supported.push(Finding { habit, explained, against }) }
+  }
+
+  spec unranked = supported
+  ranked = supported.sorted_by(found => (-found.explained, found.against))
+  prove every habit: Habit { Habit.all[Int(habit)] == habit }
+  prove every found in unranked { ranked.has(found) }
+  ranked
+}
+
+proof fn one_exact_answer(problem: Problem, a: Answer, b: Answer) {
+  claim if is_exact(problem, a) and is_exact(problem, b) { a == b }
+
+  number.one_way_to_write(a.number, b.number)
+  number.one_way_to_write(a.remainder, b.remainder)
+}
