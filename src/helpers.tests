@@ -1,5 +1,8 @@
+import extra/tui
 import ./diagnosis { Entry }
 import ./number { Number }
+import ./paper { Step }
+import ./sheet { Sheet }
 import ./typed_line
 
 pub fn number_of(n: i128) -> Number { Number.parse("{n}") else panic("{n} is negative") }
@@ -7,4 +10,15 @@ pub fn number_of(n: i128) -> Number { Number.parse("{n}") else panic("{n} is neg
 pub fn entry_of(line: Str) -> Entry {
   (problem, written) = typed_line.read(line) catch e { panic("{e.message}") }
   Entry(problem, written)
+}
+
+// The paper after these steps, without the margin that all of its rows share.
+pub fn picture(steps: [Step]) -> Text {
+  sheet = Sheet.around(steps)
+  var frame = tui.Frame.new((sheet.columns(), sheet.rows))
+  sheet.draw(edit frame, steps, :usual)
+  text = frame.text()
+  lines = text.lines().filter(line => not line.is_blank())
+  margin = lines.map(line => line.size - line.trim_start().size).min() else 0
+  lines.map(line => line[margin..].trim_end()).join("\n")
 }
