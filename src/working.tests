@@ -1,0 +1,92 @@
+import ./helpers { problem_of }
+import ./problem { Operator }
+
+// The marks in a row that aren't crossed out, from left to right.
+fn row_marks(steps: [Step], row: Size) -> List<Mark> {
+  paper.after(steps)
+    .values()
+    .filter(mark => mark.spot.row == row and mark.ink != :crossed_out)
+    .sorted_by(mark => -mark.spot.place)
+}
+
+fn worth(place: Int) -> i128 {
+  if place <= 0 { 1 } else { 10 * worth(place - 1) }
+}
+
+// What a row's digits stand for, going by the columns that they're in.
+fn row_value(steps: [Step], row: Size) -> i128 {
+  var total: i128 = 0
+  for mark in row_marks(steps, row) {
+    if mark.spot.place >= 0 and mark.text.to_int() is some(digit) {
+      total += digit * worth(mark.spot.place)
+    }
+  }
+
+  total
+}
+
+fn right_working(problem: Problem) -> Working { of(problem, none) else panic("it got stuck") }
+
+test "the paper shows the answer that a method gives" (a: u32, b: u16, operator: Operator) {
+  problem = problem_of(a, operator, b)
+  for habit in [none] + Habit.all.map(each => some(each)) {
+    working = of(problem, habit) else continue
+    shown = row_marks(working.steps, working.answer_row).map(mark => mark.text).join("")
+    expect shown.replace("r", " r ") == "{problem.answer(habit) else panic("it got stuck")}"
+  }
+}
+
+test "each digit of a difference is in its column" (difference: u32, b: u32) {
+  working = right_working(problem_of(Int(difference) + b, :minus, b))
+  expect row_value(working.steps, working.answer_row) == difference
+}
+
+test "each digit of each row of a product is in its column" (a: u32, b: u32) {
+  problem = problem_of(a, :times, b)
+  working = right_working(problem)
+  expect row_value(working.steps, working.answer_row) == i128(a) * b
+  if b < 10 { return }
+
+  for place, digit in problem.second.digits {
+    expect row_value(working.steps, 5 + place) == i128(a) * digit * worth(place)
+  }
+}
+
+test "each digit of a quotient, and of what's taken away, is in its column" (a: u32, b: u16) {
+  divisor = max(Int(b), 1)
+  working = right_working(problem_of(a, :divided_by, divisor))
+  expect row_value(working.steps, working.answer_row) == a / divisor
+
+  var left: i128 = a, row: Size = 3
+  while not row_marks(working.steps, row).is_empty() {
+    left -= row_value(working.steps, row)
+    row += 3
+  }
+
+  expect left == a % divisor
+
+  // Nothing is written below a dividend that the divisor doesn't go into.
+  expect if a < divisor { row == 3 } else { row_value(working.steps, row - 1) == left }
+}
+
+test "each equation in the right working's words is true" (a: u32, b: u16, operator: Operator) {
+  for step in right_working(problem_of(a, operator, b)).steps {
+    words = step.words.words().map(word => word.trim_chars(ascii_set(".,")))
+    at = words.find("=") else continue
+    numbers = [at - 3, at - 1, at + 1].map(i => words[i].to_int() else panic("{step.words}"))
+    match words[at - 2] {
+      "−" => expect numbers[0] - numbers[1] == numbers[2]
+      "×" => expect numbers[0] * numbers[1] == numbers[2]
+      "÷" => expect numbers[0] / numbers[1] == numbers[2]
+      else => expect words[..at].filter_map(word => word.to_int()).sum() == numbers[2]
+    }
+  }
+}
+
+test "zeros at the front of an answer are crossed out at the end" {
+  steps = right_working(problem_of(503, :minus, 498)).steps
+  last = steps[steps.size - 1]
+  expect last.words == "A 0 at the front isn't needed. So 503 − 498 = 5."
+  expect last.marks.map(mark => (mark.spot.place, mark.ink))
+    == [(2, :crossed_out), (1, :crossed_out)]
+}
