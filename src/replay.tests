@@ -1,0 +1,59 @@
+import ./habit { Habit }
+import ./helpers { entry_of, problem_of }
+import ./problem { Operator, Problem }
+import ./working
+
+fn steps_of(problem: Problem, habit: Habit?) -> List<Step> {
+  if working.of(problem, habit) is some(done) { done.steps } else { [] }
+}
+
+fn replay_of(question: Str, habit: Habit) -> Replay {
+  problem = entry_of("{question} = 0").problem
+  Replay(steps_of(problem, none), steps_of(problem, habit))
+}
+
+test "advancing stops at the first step that differs, which may be late" {
+  var replay = replay_of("857 - 392", :smaller_from_larger)
+  for _ in 0..20 { replay.advance() }
+  expect replay.at == 3 and replay.is_at_parting()
+  expect replay.wrong[3].words == "Tens: turn it around instead, 9 − 5 = 4."
+}
+
+test "workings part where a borrow is missed, even if the digit comes out the same" {
+  replay = replay_of("42 - 17", :smaller_from_larger)  // 12 - 7 and 7 - 2 are both 5.
+  expect replay.parting == 2
+}
+
+test "carrying on goes past the parting, and going back stops there again" {
+  var replay = replay_of("857 - 392", :smaller_from_larger)
+  replay.advance_all_the_way()
+  replay.carry_on()
+  replay.advance_all_the_way()
+  expect replay.at == 6 and replay.shown(replay.wrong).size == 6
+
+  for _ in 0..20 { replay.go_back() }
+  expect replay.at == 0
+  replay.advance_all_the_way()
+  expect replay.at == 3
+}
+
+test "a working that's alone runs to its end" {
+  var replay = Replay(steps_of(problem_of(857, :minus, 392), none))
+  for _ in 0..20 { replay.advance() }
+  expect replay.right[replay.at].words == "So 857 − 392 = 465."
+}
+
+test "a wrong answer's paper parts from the right one's" (a: u32, b: u16, operator: Operator) {
+  problem = problem_of(a, operator, b)
+  right = steps_of(problem, none)
+  for habit in Habit.all {
+    answer = problem.answer(habit) else continue
+    if answer == problem.answer(none) { continue }
+
+    replay = Replay(right, steps_of(problem, habit))
+    at = replay.parting else panic("they never part")
+    expect 0 < at < min(replay.right.size, replay.wrong.size)
+    expect paper.after(replay.right[..at]) == paper.after(replay.wrong[..at])
+    expect paper.after(replay.right[..at + 1]) != paper.after(replay.wrong[..at + 1])
+  }
+}
