@@ -1,16 +1,15 @@
 import extra/tui
+import ./app
 import ./diagnosis { Entry }
 import ./number { Number }
 import ./paper { Step }
 import ./problem { Operator, Problem }
 import ./sheet { Sheet }
-import ./typed_line
 
 pub fn number_of(n: i128) -> Number { Number.parse("{n}") else panic("{n} is negative") }
 
 pub fn entry_of(line: Str) -> Entry {
-  (problem, written) = typed_line.read(line) catch e { panic("{e.message}") }
-  Entry(problem, written)
+  app.entry_of(line) catch refusal { panic("{refusal.message}") }
 }
 
 // The paper after these steps, without the margin that all of its rows share.
