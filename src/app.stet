@@ -1,11 +1,17 @@
 // The state of the interface, and what a parent can do to it. It knows nothing about the screen.
 import ./diagnosis { Entry }
 import ./typed_line { Refusal }
+import ./viewing { Viewing }
 
 // A line that's being typed, for a new problem or in place of an old one.
 pub data Draft { text: Text = "", replacing: Size? = none, refusal: Refusal? = none }
 
-pub data App { entries: List<Entry> = [], selected: Size = 0, draft: Draft? = none }
+pub data App {
+  entries: List<Entry> = [],
+  selected: Size = 0,
+  draft: Draft? = none,
+  viewing: Viewing? = none,
+}
 
 const sample_lines: List<Text> = [
   "52 - 38 = 26",
@@ -57,6 +63,8 @@ pub fn App.submit(edit self) {
     (@selected, @draft) = (@entries.size - 1, Draft {})
   }
 }
+
+pub fn App.watch_selected(edit self) { @viewing = Viewing(@entries, @selected) }
 
 pub fn App.remove_selected(edit self) {
   _ = @entries.remove(@selected)

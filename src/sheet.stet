@@ -2,21 +2,23 @@
 import extra/tui { Frame, Style }
 import ./paper { Mark, Step }
 
-// The part of the paper that some steps use. Each square is `square` cells wide.
+// The part of the paper that two workings use. Each square is `square` cells wide.
 pub data Sheet { leftmost: Int, rightmost: Int, rows: Size, square: Size }
 
-pub fn Sheet.around(steps: [Step]) -> Sheet {
+pub fn Sheet.around(first: [Step], second: [Step] = []) -> Sheet {
   var sheet = Sheet { leftmost: 0, rightmost: 0, rows: 0, square: 2 }
-  for step in steps {
-    for mark in step.marks {
-      sheet.leftmost = max(sheet.leftmost, mark.spot.place)
-      sheet.rightmost = min(sheet.rightmost, mark.spot.place)
-      sheet.rows = max(sheet.rows, mark.spot.row + 1)
-      sheet.square = max(sheet.square, mark.text.char_count() + 1)
-    }
-  }
-
+  for step in first { sheet.make_room(step.marks) }
+  for step in second { sheet.make_room(step.marks) }
   sheet
+}
+
+fn Sheet.make_room(edit self, marks: [Mark]) {
+  for mark in marks {
+    @leftmost = max(@leftmost, mark.spot.place)
+    @rightmost = min(@rightmost, mark.spot.place)
+    @rows = max(@rows, mark.spot.row + 1)
+    @square = max(@square, mark.text.char_count() + 1)
+  }
 }
 
 pub fn Sheet.columns(self) -> Size { (@leftmost - @rightmost + 1) * @square }

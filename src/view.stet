@@ -2,11 +2,18 @@
 import extra/term_ui as ui
 import ./app { App }
 import ./homework_view
+import ./replay_view
 
 // This runs again after every key or timer, so change the state only inside a handler, such as
 // `if ui.is_pressed(…)` or `if ui.every(…)`.
 pub fn show(edit app: App) {
-  homework_view.show(edit app)
+  if edit app.viewing is some(viewing) {
+    replay_view.show(edit viewing, app.entries.size)
+    if ui.is_pressed(:escape, help: "list") { app.viewing = none }
+  } else {
+    homework_view.show(edit app)
+  }
+
   if app.draft is none and ui.is_pressed(:char('q'), help: "quit") { ui.quit() }
   ui.key_help()
 }

@@ -2,6 +2,10 @@
 import extra/tui
 
 const down = "\x1b[B"
+const right = "\x1b[C"
+const left = "\x1b[D"
+const home = "\x1b[H"
+const end = "\x1b[F"
 const escape = "\x1b"
 const erase_line = "\x15"
 
@@ -83,4 +87,48 @@ test "deleting the last problem selects the one above" {
   var screen = Screen {}
   _ = screen.press("1x1=1\r2x2=4\r3x3=9\r\rdd")
   expect screen.app.entries.map(entry => "{entry.problem}") == ["1 × 1"]
+}
+
+test "the workings step side by side, and stop where they part" {
+  screen = screen_after("s{down}\r{right.repeat(10)}")
+  expect screen.contains("#2  857 − 392    Your child wrote 545.")
+  expect screen.contains("Takes the smaller digit from the larger: explains 3 of 8 problems")
+  expect has_row(screen, "│ 7 15 ││ │")
+  expect has_row(screen, "│ 5 ││ 4 5 │")
+  expect has_row(screen, "Borrow from the hundreds: 8 becomes ││ Tens: turn it around instead")
+  expect screen.contains("Step 4 of 7. The workings part here.")
+}
+
+test "only c goes past the parting, to the child's answer" {
+  var screen = Screen {}
+  expect screen.press("s{down}\rc").contains("Step 1 of 7.")
+  expect screen.press("{end}{end}{right}\r").contains("Step 4 of 7.")
+  last = screen.press("c{end}")
+  expect has_row(last, "So 857 − 392 = 465. ││ That gives 545.")
+  expect last.contains("They parted at step 4.")
+  expect screen.press(left).contains("Step 6 of 7.")
+  expect screen.press(home).contains("Step 1 of 7.")
+}
+
+test "Tab goes through the habits that fit, and then the right way alone" {
+  var screen = Screen {}
+  expect screen.press("70-19=69\r\r\r").contains("Takes the smaller digit from the larger")
+  second = screen.press("\t")
+  expect second.contains("Copies the bottom digit") and second.contains("(2 of 2 that fit)")
+  alone = screen.press("\t{end}")
+  expect alone.contains("So 70 − 19 = 51.") and not alone.contains("With the habit")
+  expect screen.press("\t").contains("(1 of 2 that fit)")
+}
+
+test "an answer that no habit explains gets the right working alone" {
+  (line, verdict) = each(("6x7=42", "That's right."), ("6x7=41", "no known habit"))
+  screen = screen_after("{line}\r\r\r\t{end}")
+  expect screen.contains(verdict) and screen.contains("So 6 × 7 = 42.")
+  expect not screen.contains("With the habit")
+}
+
+test "Esc goes back to the list, where the same problem is selected" {
+  var screen = Screen {}
+  _ = screen.press("s{down}\r{escape}{down}")
+  expect ui.highlighted_text(screen.frame()).contains("503 − 278")
 }
