@@ -5,6 +5,9 @@ import ./homework_view
 import ./paper { Step }
 import ./viewing { Viewing }
 
+// Long enough to read a step's words.
+const step_time = 2s
+
 pub fn show(edit viewing: Viewing, problem_count: Size) {
   heading(viewing, problem_count)
   ui.row(height: :fill, () => {
@@ -61,16 +64,20 @@ fn status(viewing: Viewing) {
 }
 
 fn shortcuts(edit viewing: Viewing) {
-  edit replay = viewing.replay
-  if replay.is_at_parting() and ui.is_pressed(:char('c'), help: "carry on") { replay.carry_on() }
-  if ui.is_pressed(:right, help: if replay.can_advance() { "step" } else { "" }) {
-    replay.advance()
+  if viewing.is_playing and ui.every("play", step_time) { viewing.play_step() }
+  if viewing.replay.can_advance() {
+    help = if viewing.is_playing { "pause" } else { "play" }
+    if ui.is_pressed(:char(' '), help: help) { viewing.play_or_pause() }
+    if ui.is_pressed(:right, help: "step") or ui.is_pressed(:enter) { viewing.act(:advance) }
   }
 
-  if ui.is_pressed(:enter) { replay.advance() }
-  if ui.is_pressed(:left, help: "back") { replay.go_back() }
-  if ui.is_pressed(:home) { replay.restart() }
-  if ui.is_pressed(:end) { replay.advance_all_the_way() }
+  if viewing.replay.is_at_parting() and ui.is_pressed(:char('c'), help: "carry on") {
+    viewing.act(:carry_on)
+  }
+
+  if ui.is_pressed(:left, help: "back") { viewing.act(:go_back) }
+  if ui.is_pressed(:home) { viewing.act(:restart) }
+  if ui.is_pressed(:end) { viewing.act(:advance_all_the_way) }
   if not viewing.findings.is_empty() and ui.is_pressed(:tab, help: "habit") {
     viewing.choose_next()
   }

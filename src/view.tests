@@ -21,6 +21,15 @@ fn Screen.press(edit self, keys: Str) -> Text {
   @frame().text()
 }
 
+fn Screen.wait(edit self, seconds: Int) -> Text {
+  for _ in 0..seconds {
+    @session.advance(1s)
+    _ = @frame()
+  }
+
+  @frame().text()
+}
+
 fn screen_after(keys: Str) -> Text {
   var screen = Screen {}
   screen.press(keys)
@@ -131,4 +140,23 @@ test "Esc goes back to the list, where the same problem is selected" {
   var screen = Screen {}
   _ = screen.press("s{down}\r{escape}{down}")
   expect ui.highlighted_text(screen.frame()).contains("503 − 278")
+}
+
+test "Space plays a step every two seconds, as far as the parting" {
+  var screen = Screen {}
+  expect screen.press("s{down}\r ").contains("Step 2 of 7.")
+  expect screen.wait(1).contains("Step 2 of 7.")
+  expect screen.wait(1).contains("Step 3 of 7.")
+  expect screen.wait(60).contains("Step 4 of 7. The workings part here.")
+  expect screen.press("  ").contains("Step 4 of 7.")
+
+  _ = screen.press("c ")
+  expect screen.wait(60).contains("Step 7 of 7.")
+}
+
+test "Space or a step by hand pauses the playing" {
+  (key, position) = each((" ", "Step 2 of"), (left, "Step 1 of"), (right, "Step 3 of"))
+  var screen = Screen {}
+  _ = screen.press("s{down}\r {key}")
+  expect screen.wait(60).contains(position)
 }

@@ -14,8 +14,9 @@ pub type Viewing {
   pub readonly findings: List<Finding>,
   // A position in `findings`, or the one past its end for the right working alone.
   pub readonly choice: Size,
-  pub replay: Replay,
+  pub readonly replay: Replay,
   pub readonly sheet: Sheet,
+  pub readonly is_playing: Bool = false,
 }
   claim every found in @findings { @entry.is_explained_by(found.habit) }
 
@@ -28,7 +29,33 @@ pub fn Viewing.new(entries: [Entry], index: Size) -> Viewing {
 
 pub fn Viewing.finding(self) -> Finding? { @findings.get(@choice) }
 
+// What a parent can do to a replay by hand.
+pub type Action = advance | advance_all_the_way | carry_on | go_back | restart
+
+// Taking a step by hand pauses the playing.
+pub fn Viewing.act(edit self, action: Action) {
+  @is_playing = false
+  match action {
+    :advance => @replay.advance()
+    :advance_all_the_way => @replay.advance_all_the_way()
+    :carry_on => @replay.carry_on()
+    :go_back => @replay.go_back()
+    :restart => @replay.restart()
+  }
+}
+
+// Playing takes its first step at once, so that the key is seen to work.
+pub fn Viewing.play_or_pause(edit self) {
+  if @is_playing { @is_playing = false } else { @play_step() }
+}
+
+pub fn Viewing.play_step(edit self) {
+  @act(:advance)
+  @is_playing = @replay.can_advance()
+}
+
 pub fn Viewing.choose_next(edit self) {
+  @is_playing = false
   @choice = (@choice + 1) % (@findings.size + 1)
   (@replay, @sheet) = prepare(@entry.problem, @finding())
 }
