@@ -1,10 +1,9 @@
-import extra/tui
 import ./app
 import ./diagnosis { Entry }
 import ./number { Number }
 import ./paper { Step }
 import ./problem { Operator, Problem }
-import ./sheet { Sheet }
+import ./sheet { Scroll, Sheet, Window }
 
 pub fn number_of(n: i128) -> Number { Number.parse("{n}") else panic("{n} is negative") }
 
@@ -15,9 +14,8 @@ pub fn entry_of(line: Str) -> Entry {
 // The paper after these steps, without the margin that all of its rows share.
 pub fn picture(steps: [Step]) -> Text {
   sheet = Sheet.around(steps)
-  var frame = tui.Frame.new((sheet.columns(), sheet.rows))
-  sheet.draw(edit frame, steps, :usual)
-  text = frame.text()
+  window = Window { columns: sheet.columns(), rows: sheet.rows }
+  text = sheet.draw(steps, :usual, window, Scroll {}).text()
   lines = text.lines().filter(line => not line.is_blank())
   margin = lines.map(line => line.size - line.trim_start().size).min() else 0
   lines.map(line => line[margin..].trim_end()).join("\n")

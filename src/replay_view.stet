@@ -1,25 +1,32 @@
 // The second screen: a problem's right working, and beside it the one that a habit makes.
 import extra/term_ui as ui
-import extra/tui { Color, Run, Style }
+import extra/tui { Color, Frame, Style }
 import ./homework_view
 import ./paper { Step }
+import ./sheet { Scroll, Sheet, Window }
 import ./viewing { Viewing }
 
 // Long enough to read a step's words.
 const step_time = 2s
 
+// The least room that's kept below the paper for a step's words.
+const words_rows = 3
+
 pub fn show(edit viewing: Viewing, problem_count: Size) {
   heading(viewing, problem_count)
+  var scrolled: Scroll? = none
   ui.row(height: :fill, () => {
-    pane(viewing, "The right way", viewing.replay.right.value, :green)
+    pane(viewing, "The right way", viewing.replay.right.value, :green, edit scrolled)
     if viewing.finding() is not none {
       count = viewing.findings.size
       which = if count > 1 { " ({viewing.choice + 1} of {count} that fit)" } else { "" }
-      pane(viewing, "With the habit{which}", viewing.replay.wrong.value, :yellow)
+      pane(viewing, "With the habit{which}", viewing.replay.wrong.value, :yellow, edit scrolled)
     }
   })
 
   status(viewing)
+
+  if scrolled is not none { viewing.scroll = scrolled }
   shortcuts(edit viewing)
 }
 
@@ -41,14 +48,57 @@ fn heading(viewing: Viewing, problem_count: Size) {
   }
 }
 
-fn pane(viewing: Viewing, title: Str, all_steps: [Step], color: Color) {
+// Only a pane knows its size, so it handles the keys that scroll, and sets `scrolled` if one does.
+fn pane(viewing: Viewing, title: Str, all_steps: [Step], color: Color, edit scrolled: Scroll?) {
   steps = viewing.replay.shown(all_steps)
-  is_parting = viewing.replay.is_at_parting()
-  border_style = if is_parting { Style { color, bold: true } } else { Style {} }
-  ui.panel(title, width: :fill, height: :fill, padding: (1, 0), border_style: border_style, () => {
-    ui.canvas((edit frame) => viewing.sheet.draw(edit frame, steps, color))
-    ui.column(height: :fixed(3), () => ui.text(steps[steps.size - 1].words))
+  latest = steps[steps.size - 1]
+  sheet = viewing.sheet
+  border_style = if viewing.replay.is_at_parting() { Style { color, bold: true } } else { Style {} }
+  ui.panel(title, width: :fill, height: :fill, border_style: border_style, () => {
+    ui.with_size((columns, rows) => {
+      // The paper has a column on each side for the arrows, and a blank row below if there's room.
+      room = max(rows - words_rows, 0)
+      window = Window { columns: max(columns - 2, 0), rows: min(sheet.rows, room) }
+      scroll = sheet.limit(viewing.scroll else sheet.follow(latest, window), window)
+      ui.canvas(height: :fixed(min(sheet.rows + 1, room)), (edit frame) => {
+        frame.put_frame(1, 0, sheet.draw(steps, color, window, scroll))
+        draw_arrows(edit frame, sheet, window, scroll)
+      })
+
+      ui.column(height: :fill, padding: (1, 0), () => {
+        ui.text(with_unbroken_equations(latest.words), align: :center)
+      })
+
+      if scrolled_by_key(sheet, window, scroll) is some(moved) { scrolled = moved }
+    })
   })
+}
+
+// An arrow points each way that has more paper.
+fn draw_arrows(edit frame: Frame, sheet: Sheet, window: Window, scroll: Scroll) {
+  furthest = sheet.furthest_scroll(window)
+  (right, style) = (frame.columns - 1, Style { color: :cyan })
+  if scroll.columns > 0 { frame.put(0, 1, "<", style) }
+  if scroll.columns < furthest.columns { frame.put(right, 1, ">", style) }
+  if scroll.rows > 0 { frame.put(right, sheet.pinned_rows(window), "↑", style) }
+  if scroll.rows < furthest.rows { frame.put(right, window.rows - 1, "↓", style) }
+}
+
+fn scrolled_by_key(sheet: Sheet, window: Window, scroll: Scroll) -> Scroll? {
+  sideways = window.columns / 2
+  var moved = scroll
+  if ui.is_pressed(:up) { moved.rows -= 1 }
+  if ui.is_pressed(:down) { moved.rows += 1 }
+  if ui.is_pressed(:char('<')) { moved.columns -= sideways }
+  if ui.is_pressed(:char('>')) { moved.columns += sideways }
+  if moved == scroll { none } else { sheet.limit(moved, window) }
+}
+
+// Joins an equation's parts with spaces at which a line isn't broken.
+fn with_unbroken_equations(words: Str) -> Text {
+  var joined: Text = words
+  for sign in ["−", "×", "÷", "="] { joined = joined.replace(" {sign} ", "\u{a0}{sign}\u{a0}") }
+  joined
 }
 
 fn status(viewing: Viewing) {

@@ -1,6 +1,7 @@
 // A Session runs the view with no terminal.
 import extra/tui
 
+const up = "\x1b[A"
 const down = "\x1b[B"
 const right = "\x1b[C"
 const left = "\x1b[D"
@@ -15,10 +16,13 @@ fn Screen.frame(edit self) -> tui.Frame {
   @session.render((edit provider) => with ui.View = edit provider { show(edit @app) })
 }
 
+// The spaces that keep an equation on one line count as ordinary ones.
+fn Screen.text(edit self) -> Text { @frame().text().replace("\u{a0}", " ") }
+
 // Returns the text on the screen after these keys.
 fn Screen.press(edit self, keys: Str) -> Text {
   @session.send_keys(keys, uses_alt: false)
-  @frame().text()
+  @text()
 }
 
 fn Screen.wait(edit self, seconds: Int) -> Text {
@@ -27,7 +31,7 @@ fn Screen.wait(edit self, seconds: Int) -> Text {
     _ = @frame()
   }
 
-  @frame().text()
+  @text()
 }
 
 fn screen_after(keys: Str) -> Text {
@@ -159,4 +163,58 @@ test "Space or a step by hand pauses the playing" {
   var screen = Screen {}
   _ = screen.press("s{down}\r {key}")
   expect screen.wait(60).contains(position)
+}
+
+test "a tall working scrolls to its latest step, below the problem" {
+  var screen = Screen {}
+  expect screen.press("98765432/7=14109347\r\r\r").contains("↓")
+  parted = screen.press(end)
+  expect has_row(parted, "7 │ 9 8 7 6 5 4 3 2") and has_row(parted, "− 4 9")
+  expect parted.contains("↑") and not parted.contains("↓")
+
+  // Scrolling stops at the top, so one press of Down moves it again.
+  expect not screen.press(up.repeat(50)).contains("↑")
+  expect screen.press(down).contains("↑")
+  expect has_row(screen.press(left), "− 4 9")
+}
+
+test "a wide working scrolls sideways" {
+  var screen = Screen {}
+  start = screen.press("9{"0".repeat(40)}7-5=1\r\r\r")
+  expect has_row(start, "0 0 7 │") and start.contains("│<")
+  scrolled = screen.press("<<")
+  expect has_row(scrolled, "│ 9 0 0") and has_row(scrolled, ">│")
+  expect screen.press(">>") == start
+}
+
+test "the digit that a step writes is in sight" {
+  var screen = Screen {}
+  line = each("70000000000000003-29=1", "987654321987654321987654321987654321x98765432198=1")
+  screen.session.resize((40, 24))
+  _ = screen.press("{line}\r\r\r")
+  while screen.app.viewing is some(viewing) and viewing.replay.can_advance() {
+    // The + goes at the far end of a line that's wider than the screen.
+    writes = viewing.replay.right[viewing.replay.at + 1].marks.any(
+      mark => mark.ink == :plain and mark.text != "+"
+    )
+    _ = screen.press(right)
+    expect not writes or not ui.highlighted_text(screen.frame()).is_blank()
+  }
+}
+
+test "a screen of any size can be drawn" (columns: u8, rows: u8) {
+  var screen = Screen { session: ui.Session.new((columns % 100, rows % 30)) }
+  for keys in ["", "s", "1\r", "{escape}\r", end, "{down}>"] { _ = screen.press(keys) }
+  expect screen.app.viewing is not none
+}
+
+test "no keys or clicks lose the selection" (choices: List<u8>) {
+  var screen = Screen {}
+  _ = screen.press("s")
+  for choice in choices.first_items(40) {
+    events = screen.session.active_events()
+    screen.session.send_event(events[choice % events.size])
+    _ = screen.frame()
+    expect screen.app.selected < max(screen.app.entries.size, 1)
+  }
 }

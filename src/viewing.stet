@@ -4,7 +4,7 @@ import ./habit { Habit }
 import ./paper { Step }
 import ./problem { Problem }
 import ./replay { Replay }
-import ./sheet { Sheet }
+import ./sheet { Scroll, Sheet }
 import ./working
 
 pub type Viewing {
@@ -17,6 +17,8 @@ pub type Viewing {
   pub readonly replay: Replay,
   pub readonly sheet: Sheet,
   pub readonly is_playing: Bool = false,
+  // Where the paper was scrolled by hand. If it wasn't, it follows the latest step.
+  pub scroll: Scroll? = none,
 }
   claim every found in @findings { @entry.is_explained_by(found.habit) }
 
@@ -34,7 +36,7 @@ pub type Action = advance | advance_all_the_way | carry_on | go_back | restart
 
 // Taking a step by hand pauses the playing.
 pub fn Viewing.act(edit self, action: Action) {
-  @is_playing = false
+  (@is_playing, @scroll) = (false, none)
   match action {
     :advance => @replay.advance()
     :advance_all_the_way => @replay.advance_all_the_way()
@@ -55,7 +57,7 @@ pub fn Viewing.play_step(edit self) {
 }
 
 pub fn Viewing.choose_next(edit self) {
-  @is_playing = false
+  (@is_playing, @scroll) = (false, none)
   @choice = (@choice + 1) % (@findings.size + 1)
   (@replay, @sheet) = prepare(@entry.problem, @finding())
 }
