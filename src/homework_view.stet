@@ -146,6 +146,12 @@ fn shortcuts(edit app: App) {
     if ui.is_pressed(:char(digit)) { app.start_adding("{digit}") }
   }
 
+  ui.on_event(event => {
+    :paste(text) = event else return false
+    app.start_adding(text.words().list().join(" "))
+    true
+  })
+
   if app.entries.is_empty() {
     if ui.is_pressed(:char('s'), help: "sample") { app.add_samples() }
   } else {

@@ -218,3 +218,9 @@ test "no keys or clicks lose the selection" (choices: List<u8>) {
     expect screen.app.selected < max(screen.app.entries.size, 1)
   }
 }
+
+test "a paste starts a new problem, and its letters aren't commands" {
+  var screen = Screen {}
+  expect screen.press("s\x1b[200~17 / 5 = 3 r 2 dq\n\x1b[201~").contains("17 / 5 = 3 r 2 dq")
+  expect screen.app.entries.size == 8 and not screen.session.has_quit()
+}

@@ -1,6 +1,4 @@
 // Types into the built program, PROGRAM, on a terminal of its own, and checks what it draws.
-//
-// Keep this to starting, a key or two and quitting. Test whole screens with a ui.Session.
 import exec
 import net
 import settings
@@ -32,6 +30,26 @@ fn main() {
   wait_for(terminal, edit screen, "Just start typing")
   terminal.add("503-278=375\r\r".bytes)
   wait_for(terminal, edit screen, "explains 1 of 1 problem")
+  terminal.add("\r\x1b[F".bytes)
+  wait_for(terminal, edit screen, "Step 3 of 8. The workings part here.")
+  terminal.add("\x1b".bytes)
+  wait_for(terminal, edit screen, "Child wrote")
+
+  // There's no limit on a number's length, so try some very long ones.
+  nines = "9".repeat(300)
+  square = "9".repeat(299) + "8" + "0".repeat(299) + "1"
+  for (line, last_step) in [
+    ("{nines} x {nines} = {square}", "Step 90903 of 90903."),
+    ("{square} / {nines} = {nines}", "Step 1501 of 1501."),
+    ("1{"0".repeat(300)} - 1 = {nines}", "Step 604 of 604."),
+  ] {
+    terminal.add("\x1b[200~{line}\x1b[201~\r\r\r\x1b[F".bytes)
+    wait_for(terminal, edit screen, last_step)
+    wait_for(terminal, edit screen, "That's right.")
+    terminal.add("\x1b".bytes)
+    wait_for(terminal, edit screen, "Child wrote")
+  }
+
   terminal.add("q".bytes)
 
   // Read to the end, since it can't end while the terminal's buffer is full.
