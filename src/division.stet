@@ -25,6 +25,7 @@ pub data Work { moves: List<Move>, quotient: Number, remainder: Number }
 pub fn work(dividend: Number, divisor: Number, habit: Habit?) -> Work {
   require not divisor.is_zero()
   claim terminates
+  claim never panics
   claim if habit is none {
     result.quotient.value() * divisor.value() + result.remainder.value() == dividend.value()
       and 0 <= result.remainder.value() < divisor.value()

@@ -24,6 +24,7 @@ type Row = List<Digit>
 
 pub fn work(top: Number, bottom: Number, habit: Habit?) -> Work {
   claim terminates
+  claim never panics
   claim if habit is none { result.product.value() == top.value() * bottom.value() }
 
   has_one_row = habit == :column_by_column or habit == :ones_digit_only

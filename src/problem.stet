@@ -61,6 +61,7 @@ pub fn Problem.new(first: Number, operator: Operator, second: Number) -> Problem
 // nothing. Returns none if the habit gets stuck.
 pub fn Problem.work(self, habit: Habit?) -> Work? {
   claim terminates
+  claim never panics
   claim if habit is none { result is some(done) and is_exact(self, done.answer()) }
 
   match @operator {

@@ -22,6 +22,7 @@ pub data Work { moves: List<Move>, difference: Number }
 // Returns none if the method gets stuck, as when there's nothing left to borrow from.
 pub fn work(top: Number, bottom: Number, habit: Habit?) -> Work? {
   claim terminates
+  claim never panics
   claim if habit is none { (result is none) == (top.value() < bottom.value()) }
   claim if habit is none and result is some(done) {
     done.difference.value() == top.value() - bottom.value()
@@ -36,6 +37,7 @@ pub fn work(top: Number, bottom: Number, habit: Habit?) -> Work? {
 
   for place in 0..width {
     invariant tops.size == width and digits.size == place
+    invariant every i in place..width { 0 <= tops[i] <= 10 }
     invariant if habit is none {
       every i in place..width { 0 <= tops[i] <= 9 }
     }
@@ -85,6 +87,8 @@ pub fn work(top: Number, bottom: Number, habit: Habit?) -> Work? {
 
 // What a habit writes under a column that's too small, if it doesn't borrow there.
 fn instead_of_borrowing(column: Column, habit: Habit?) -> (Move, Digit)? {
+  require 0 <= column.top < column.bottom
+
   gap = Digit(column.bottom - column.top)
   match try habit {
     :smaller_from_larger => (:take_upside_down(column, gap), gap)
@@ -97,8 +101,9 @@ fn instead_of_borrowing(column: Column, habit: Habit?) -> (Move, Digit)? {
 
 // Adds ten to the column at `place`. Returns false if no column can lend.
 fn borrow(edit tops: List<Int>, place: Size, habit: Habit?, edit moves: List<Move>) -> Bool {
-  require place < tops.size
+  proved require place < tops.size and every i in place..tops.size { 0 <= tops[i] <= 10 }
   claim tops.size == (old tops).size
+  claim 0 <= tops[place] <= 20 and every i in place + 1..tops.size { 0 <= tops[i] <= 10 }
   claim if habit is none and not result {
     tops == old tops and every i in place + 1..tops.size { tops[i] == 0 }
   }
@@ -126,7 +131,15 @@ fn borrow(edit tops: List<Int>, place: Size, habit: Habit?, edit moves: List<Mov
   }
 
   if habit == :zeros_to_nines and lender > next {
-    for zero in reverse next..lender { moves.push(:rewrite_for_free(add(edit tops, zero, 9))) }
+    for zero in reverse next..lender {
+      invariant tops.size == (old tops).size
+      invariant every i in 0..tops.size {
+        tops[i] == if zero <= i < lender { 9 } else { (old tops)[i] }
+      }
+
+      moves.push(:rewrite_for_free(add(edit tops, zero, 9)))
+    }
+
     moves.push(:rewrite_for_free(add(edit tops, place, 10)))
     return true
   }
@@ -134,6 +147,8 @@ fn borrow(edit tops: List<Int>, place: Size, habit: Habit?, edit moves: List<Mov
   // The ten is handed down one column at a time.
   for to in reverse place..lender {
     invariant tops.size == (old tops).size
+    invariant every i in 0..to { tops[i] == (old tops)[i] }
+    invariant 1 <= tops[to] <= 20 and every i in place + 1..tops.size { 0 <= tops[i] <= 10 }
     invariant if habit is none { value(tops) == value(old tops) }
     invariant if habit is none {
       every i in 0..tops.size {
