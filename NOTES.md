@@ -18,3 +18,20 @@
 5. Side by side, the workings stop at the first step where they write something different: no
    sooner, and no later.
 6. The digits on the paper are the ones that were worked out, each in its own column.
+
+## Other rules
+- Only whole numbers are taken. Commas are allowed between groups of three digits.
+- The signs are `-` `−` `–`, `x` `X` `*` `×`, and `/` `:` `÷`. A remainder follows `r` or `R`.
+- A subtraction that would go below 0, a division by 0, a line with no answer, and a remainder on
+  anything but a division are refused with a reason, and the line stays to be corrected.
+- Subtraction borrows from the top number, handing a ten down across zeros a column at a time.
+- In a multiplication the second number goes below, and each of its digits gets a row, even a 0.
+- In a division, a 0 in the quotient is followed by the next digit, with no subtraction of 0.
+- One habit is tried at a time, and it's followed wherever it applies. If it gets stuck, as when no
+  column is left to borrow from, it gives no answer and explains nothing.
+- "Explains 3 of 8 problems" counts every problem in the list, right or wrong, of any operation.
+- Habits that explain more come first. In a tie, so do those that would have spoiled fewer of the
+  child's right answers. The list names those answers.
+- The workings part where anything that's written differs, including a borrow or a carry, even if
+  that column's digit comes out the same.
+- A replay opens paused. Playing takes a step every two seconds, and a step by hand pauses it.
