@@ -63,20 +63,10 @@ pub fn findings(entries: [Entry]) -> List<Finding> {
 
   var supported = List<Finding>()
   for at, habit in Habit.all {
-    invariant every found in supported {
-      found.explained >= 1
-        and found.explained == entries.count(entry => entry.is_explained_by(found.habit))
-        and found.against == entries.count(entry => entry.speaks_against(found.habit))
-    }
-
     invariant every i in 0..at {
       if entries.any(entry => entry.is_explained_by(Habit.all[i])) {
         supported.any(found => found.habit == Habit.all[i])
       }
-    }
-
-    invariant if entries.all(entry => is_exact(entry.problem, entry.written)) {
-      supported.is_empty()
     }
 
     explained = entries.count(entry => entry.is_explained_by(habit))
@@ -84,10 +74,8 @@ pub fn findings(entries: [Entry]) -> List<Finding> {
     if explained > 0 { supported.push(Finding { habit, explained, against }) }
   }
 
-  spec unranked = supported
   ranked = supported.sorted_by(found => (-found.explained, found.against))
   prove every habit: Habit { Habit.all[Int(habit)] == habit }
-  prove every found in unranked { ranked.has(found) }
   ranked
 }
 

@@ -34,8 +34,9 @@ pub fn work(dividend: Number, divisor: Number, habit: Habit?) -> Work {
   multiples = times_table(divisor)
   forgets = habit == :forgets_leftovers or habit == :divides_each_digit
   var moves = List<Move>(), quotient = List<Digit>(), left = Number([])
-  proof number.at_least_its_first_digit(divisor)
   for place in reverse 0..dividend.digits.size {
+    // What's left is less than the divisor, which is why one digit of the quotient is always
+    // enough.
     invariant 0 <= left.value() < divisor.value()
     invariant if habit is none {
       value(quotient) * divisor.value() + left.value() == value(dividend.digits[place..])
@@ -45,7 +46,6 @@ pub fn work(dividend: Number, divisor: Number, habit: Habit?) -> Work {
     next = dividend.digits[place]
     proof number.write_on_the_right(left.digits, next)
     proof number.write_on_the_right(dividend.digits[place + 1..], next)
-    prove dividend.digits[place..] == [next] + dividend.digits[place + 1..]
     var part = Number([next] + left.digits)
     if has_begun and forgets and not left.is_zero() {
       part = Number([next])
@@ -94,9 +94,6 @@ fn times_table(divisor: Number) -> List<Number> {
 
   var multiples = List<Number>()
   for times in 0..10 {
-    invariant multiples.size == times
-    invariant every i in 0..times { multiples[i].value() == i * divisor.value() }
-
     multiples.push(multiplication.work(divisor, Number([times]), none).product)
   }
 

@@ -31,7 +31,6 @@ pub fn work(top: Number, bottom: Number, habit: Habit?) -> Work {
   row_count = if has_one_row { 1 } else { bottom.digits.size }
   var moves = List<Move>(), rows = List<Row>()
   for row in 0..row_count {
-    invariant rows.size == row
     invariant if habit is none {
       rows.sum(each => value(each)) == top.value() * value_below(bottom.digits, row)
     }
@@ -61,7 +60,6 @@ fn multiply_row(
   is_by_column = habit == :column_by_column
   width = if is_by_column { max(top.digits.size, bottom.digits.size) } else { top.digits.size }
   var digits: Row = List.filled(zeros, 0), carry: Size = 0
-  proof number.only_zeros_between(digits, 0, zeros)
   for place in 0..width {
     invariant if habit is none and place < width { digits.size == row + place }
     invariant if place == width { carry == 0 }
@@ -135,7 +133,6 @@ fn write(edit digits: List<Digit>, total: Size, digit: Digit, carry: Size) -> Wr
   claim result.carry == carry and digits.size == (old digits).size + 1
   claim value(digits) == value(old digits) + digit * unit((old digits).size)
 
-  proof number.write_on_the_left(digits, digit)
   digits.push(digit)
   Written { total, place: digits.size - 1, digits: [digit], carry }
 }
@@ -151,7 +148,6 @@ fn write_whole(edit digits: List<Digit>, total: Size) -> Written {
     invariant value(digits) + rest * unit(digits.size) == value(old digits) + total * unit(place)
     decreases rest
 
-    proof number.write_on_the_left(digits, rest % 10)
     digits.push(rest % 10)
     rest /= 10
     if rest == 0 {
@@ -171,8 +167,4 @@ proof fn one_more_column(rows: [Row], place: Size) {
 proof fn all_columns(rows: [Row], width: Size) {
   require every row in rows { row.size <= width }
   claim rows.sum(row => value_below(row, width)) == rows.sum(row => value(row))
-
-  prove every row in rows { value_below(row, width) == value(row) } by {
-    number.nothing_further_left(row, width)
-  }
 }

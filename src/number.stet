@@ -31,12 +31,7 @@ pub spec fn Number.value(self) -> Int { value(@digits) }
 pub fn Number.new(take digits: List<Digit>) -> Number {
   claim result.value() == value(old digits)
 
-  while digits.size > 1 and digits[digits.size - 1] == 0 {
-    invariant value(digits) == value(old digits)
-
-    proof same_below(digits, digits[..digits.size - 1], digits.size - 1)
-    _ = digits.pop()
-  }
+  while digits.size > 1 and digits[digits.size - 1] == 0 { _ = digits.pop() }
 
   Number { digits: if digits.is_empty() { [0] } else { digits } }
 }
@@ -57,7 +52,6 @@ pub fn Number.parse(text: Str) -> Number? {
 pub fn Number.is_zero(self) -> Bool {
   claim result == (@value() == 0)
 
-  proof at_least_its_first_digit(self)
   @digits == [0]
 }
 

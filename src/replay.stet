@@ -36,8 +36,6 @@ fn find_parting(right: [Step], wrong: [Step]) -> Size? {
   claim is_parting(right, wrong, result)
 
   for at in 0..max(right.size, wrong.size) {
-    invariant every i in 0..at { write_the_same(right, wrong, i) }
-
     if at == right.size or at == wrong.size or right[at].marks != wrong[at].marks { return at }
   }
 

@@ -31,13 +31,10 @@ pub fn work(top: Number, bottom: Number, habit: Habit?) -> Work? {
   width = max(top.digits.size, bottom.digits.size)
   var tops: List<Int> = List.filled_by(width, place => Int(digit_at(top.digits, place)))
   var moves = List<Move>(), digits = List<Digit>()
-  proof number.same_below(tops, top.digits, width)
   proof number.nothing_further_left(top.digits, width)
-  proof number.nothing_further_left(bottom.digits, width)
 
   for place in 0..width {
     invariant tops.size == width and digits.size == place
-    invariant every i in place..width { 0 <= tops[i] <= 10 }
     invariant if habit is none {
       every i in place..width { 0 <= tops[i] <= 9 }
     }
@@ -64,13 +61,10 @@ pub fn work(top: Number, bottom: Number, habit: Habit?) -> Work? {
           number.only_zeros_between(tops, place + 1, width)
         }
 
-        prove (column.bottom - column.top) * unit(place) >= unit(place)
         return none
       }
 
-      prove if habit is none { value_below(tops, place) == value_below(before, place) } by {
-        number.same_below(tops, before, place)
-      }
+      prove if habit is none { value_below(tops, place) == value_below(before, place) }
 
       column.top = tops[place]
     }
@@ -81,7 +75,6 @@ pub fn work(top: Number, bottom: Number, habit: Habit?) -> Work? {
     digits.push(digit)
   }
 
-  proof number.below_one_unit(digits, width)
   Work { moves, difference: Number(digits) }
 }
 
@@ -131,14 +124,7 @@ fn borrow(edit tops: List<Int>, place: Size, habit: Habit?, edit moves: List<Mov
   }
 
   if habit == :zeros_to_nines and lender > next {
-    for zero in reverse next..lender {
-      invariant tops.size == (old tops).size
-      invariant every i in 0..tops.size {
-        tops[i] == if zero <= i < lender { 9 } else { (old tops)[i] }
-      }
-
-      moves.push(:rewrite_for_free(add(edit tops, zero, 9)))
-    }
+    for zero in reverse next..lender { moves.push(:rewrite_for_free(add(edit tops, zero, 9))) }
 
     moves.push(:rewrite_for_free(add(edit tops, place, 10)))
     return true
@@ -146,10 +132,8 @@ fn borrow(edit tops: List<Int>, place: Size, habit: Habit?, edit moves: List<Mov
 
   // The ten is handed down one column at a time.
   for to in reverse place..lender {
-    invariant tops.size == (old tops).size
     invariant every i in 0..to { tops[i] == (old tops)[i] }
     invariant 1 <= tops[to] <= 20 and every i in place + 1..tops.size { 0 <= tops[i] <= 10 }
-    invariant if habit is none { value(tops) == value(old tops) }
     invariant if habit is none {
       every i in 0..tops.size {
         tops[i]

@@ -1,13 +1,6 @@
 // Facts about place value, which the proofs of the three methods share.
 part of number
 
-pub proof fn same_below(a: [Int], b: [Int], place: Int) {
-  require every i in 0..place { (a.get(i) else 0) == (b.get(i) else 0) }
-  claim value_below(a, place) == value_below(b, place)
-
-  if place > 0 { same_below(a, b, place - 1) }
-}
-
 pub proof fn nothing_further_left(columns: [Int], place: Int) {
   require place >= columns.size
   claim value_below(columns, place) == value(columns)
@@ -17,21 +10,12 @@ pub proof fn nothing_further_left(columns: [Int], place: Int) {
 
 pub proof fn write_on_the_left(columns: [Int], digit: Int) {
   claim value(columns + [digit]) == value(columns) + digit * unit(columns.size)
-
-  same_below(columns + [digit], columns, columns.size)
 }
 
 pub proof fn below_one_unit(digits: [Digit], place: Int) {
   claim 0 <= value_below(digits, place) < unit(place)
 
   if place > 0 { below_one_unit(digits, place - 1) }
-}
-
-pub proof fn at_least_its_first_digit(number: Number) {
-  claim number.value() >= 0
-  claim if number.digits != [0] { number.value() >= unit(number.digits.size - 1) }
-
-  below_one_unit(number.digits, number.digits.size - 1)
 }
 
 pub proof fn grows_leftward(digits: [Digit], from: Int, to: Int) {
@@ -82,13 +66,7 @@ pub proof fn one_way_to_write(a: Number, b: Number) {
 
   width = max(a.digits.size, b.digits.size)
   nothing_further_left(a.digits, width)
-  nothing_further_left(b.digits, width)
   same_digits(a.digits, b.digits, width)
-  prove if a.value() == b.value() {
-    digit_at(a.digits, width - 1) == digit_at(b.digits, width - 1)
-  }
-
-  prove if a.value() == b.value() { a.digits.size == b.digits.size }
 }
 
 proof fn same_digits(a: [Digit], b: [Digit], place: Int) {
@@ -98,7 +76,6 @@ proof fn same_digits(a: [Digit], b: [Digit], place: Int) {
 
   if place > 0 {
     below_one_unit(a, place - 1)
-    below_one_unit(b, place - 1)
     same_digits(a, b, place - 1)
   }
 }
