@@ -1,5 +1,7 @@
+import random
 import ./app
 import ./diagnosis { Entry }
+import ./habit { Habit }
 import ./number { Number }
 import ./paper { Step }
 import ./problem { Operator, Problem }
@@ -31,3 +33,21 @@ pub fn problem_of(a: Int, operator: Operator, b: Int) -> Problem {
 
   Problem(number_of(first), operator, number_of(second)) else panic("it has no answer")
 }
+
+// Pairs of numbers of up to eight digits. Many habits only show at a 0, or at a 1 that has lent,
+// so half of the digits are those.
+pub fn drawn_pairs(seed: u64, count: Size) -> List<(Int, Int)> {
+  var rng = random.new(seed), pairs = List<(Int, Int)>()
+  for _ in 0..count { pairs.push((drawn_number(edit rng), drawn_number(edit rng))) }
+  pairs
+}
+
+fn drawn_number(edit rng: random.Rng) -> Int {
+  digits = [0, 0, 0, 0, 0, 0, 1, 1, 2, 3, 4, 5, 6, 7, 8, 9]
+  var drawn = rng.below(10)
+  for _ in 0..rng.below(8) { drawn = drawn * 10 + digits[rng.below(digits.size)] }
+  drawn
+}
+
+// The right method, which is none, and then each habit.
+pub fn all_methods() -> List<Habit?> { [none] + Habit.all.map(habit => some(habit)) }

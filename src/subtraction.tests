@@ -1,4 +1,5 @@
-import ./helpers { number_of }
+import ./helpers { all_methods, drawn_pairs, number_of }
+import ./plain_model
 
 fn answer(top: Int, bottom: Int, habit: Habit?) -> Text? {
   work(number_of(top), number_of(bottom), habit).map(done => "{done.difference}")
@@ -33,12 +34,32 @@ test "each habit goes wrong in its own way" {
   expect answer(730, 256, :zero_minus_n_is_zero) == "480"
 }
 
+// These were worked by hand too. Leaving a 0 as 10 and stopping at it come to the same answer,
+// unless there's a 0 or nothing below it, so the second and third problems tell those two apart.
+test "each habit about zeros has its own answers" {
+  (habit, expected) = each(
+    (Habit.zero_minus_n_is_n, "185 295 5997 478 4156"),
+    (:zero_minus_n_is_zero, "185 295 5997 400 4150"),
+    (:zeros_to_nines, "285 395 6997 422 5144"),
+    (:zeros_to_tens, "195 stuck stuck 332 4244"),
+    (:jumps_over_zeros, "95 205 5007 232 3244"),
+    (:stops_at_zero, "195 305 6007 332 4244"),
+  )
+  problems = [(403, 218), (503, 208), (6004, 7), (500, 178), (6010, 1866)]
+  expect problems.map(((a, b)) => answer(a, b, habit) else "stuck").join(" ") == expected
+}
+
 test "a habit about zeros does no harm where there are none" {
   habit: Habit = each(
     :zero_minus_n_is_n, :zero_minus_n_is_zero, :zeros_to_nines, :zeros_to_tens, :jumps_over_zeros,
     :stops_at_zero,
   )
   expect answer(642, 357, habit) == "285"
+}
+
+test "a 1 that has lent counts as a 0 on top" {
+  expect answer(512, 138, :zero_minus_n_is_n) == "434"
+  expect answer(512, 138, :zero_minus_n_is_zero) == "404"
 }
 
 test "no habit matters if nothing has to be borrowed" {
@@ -48,4 +69,22 @@ test "no habit matters if nothing has to be borrowed" {
 test "a habit can get stuck" {
   expect answer(1000, 999, :jumps_over_zeros) is none  // The 1 can lend only once.
   expect answer(503, 7, :zeros_to_tens) is none        // 10 - 0 isn't a digit.
+}
+
+fn check_against_model(top: Int, bottom: Int, habits: [Habit?]) {
+  for habit in habits {
+    expected = plain_model.difference(top, bottom, habit).map(n => "{n}")
+    expect (top, bottom, habit, answer(top, bottom, habit)) == (top, bottom, habit, expected)
+  }
+}
+
+test "each method gives the plain model's difference" (seed: u64) {
+  for (a, b) in drawn_pairs(seed, 20) { check_against_model(max(a, b), min(a, b), all_methods()) }
+}
+
+test "each method gives the plain model's difference, for any four digits from 0, 1 and 7" {
+  numbers = List.filled_by(7778, n => n).filter(n => "{n}".bytes.all(digit => "017".has(digit)))
+  for at, top in numbers {
+    for bottom in numbers[..at + 1] { check_against_model(top, bottom, all_methods()) }
+  }
 }
