@@ -1,4 +1,5 @@
-import ./helpers { number_of }
+import ./helpers { all_methods, drawn_pairs, number_of }
+import ./plain_model
 
 fn answer(top: Int, bottom: Int, habit: Habit?) -> Text {
   "{work(number_of(top), number_of(bottom), habit).product}"
@@ -28,6 +29,23 @@ test "each habit goes wrong in its own way" {
   expect answer(23, 10, :times_zero_is_n) == "253"
 }
 
+test "each habit meets a 0 in its own way" {
+  expect answer(508, 307, none) == "155956"                  // 3556 + 0 + 152400
+  expect answer(508, 307, :forgets_carry) == "153906"        // 3506 + 0 + 150400
+  expect answer(508, 307, :adds_carry_first) == "162056"     // 5656 + 0 + 156400
+  expect answer(508, 307, :never_carries) == "1537456"       // 35056 + 0 + 1502400
+  expect answer(508, 307, :carries_wrong_digit) == "157765"  // 3565 + 0 + 154200
+  expect answer(508, 307, :times_zero_is_n) == "164106"      // 3626 + 5080 + 155400
+  expect answer(508, 307, :no_placeholder) == "5080"         // 3556 + 0 + 1524
+  expect answer(508, 307, :column_by_column) == "1556"
+  expect answer(508, 370, :ones_digit_only) == "0"
+  expect answer(508, 370, :adds_without_carry) == "187960"  // 0 + 35560 + 152400, with no carries
+}
+
+test "a child who forgets to carry when adding still writes all of the last column" {
+  expect answer(99, 19, :adds_without_carry) == "1781"  // 891 + 990
+}
+
 test "column by column, the shorter number's first digit is used again" {
   expect answer(524, 34, :column_by_column) == "1576"
   expect answer(34, 524, :column_by_column) == "1576"
@@ -35,4 +53,13 @@ test "column by column, the shorter number's first digit is used again" {
 
 test "no habit panics" (top: u64, bottom: u64, habit: Habit) {
   _ = work(number_of(top), number_of(bottom), habit)
+}
+
+test "each method gives the plain model's product" (seed: u64) {
+  for (top, bottom) in drawn_pairs(seed, 10) {
+    for habit in all_methods() {
+      expected = "{plain_model.product(top, bottom, habit)}"
+      expect (top, bottom, habit, answer(top, bottom, habit)) == (top, bottom, habit, expected)
+    }
+  }
 }

@@ -52,3 +52,60 @@ fn pay(own: Int, debt: Int, next: Int, habit: Habit?) -> (Int, Int) {
     else => (9, 1)
   }
 }
+
+pub fn product(top: Int, bottom: Int, habit: Habit?) -> i128 {
+  rows = product_rows(top, bottom, habit)
+  if habit != :adds_without_carry { return rows.sum() }
+
+  // The last column has nowhere to carry to, so its whole sum is written.
+  last = length(rows[rows.size - 1]) - 1
+  var total: i128 = 0
+  for place in 0..=last {
+    column = rows.sum(row => digit(row, place))
+    total += (if place == last { column } else { column % 10 }) * worth(place)
+  }
+
+  total
+}
+
+// What each row of a long multiplication stands for, going by the columns that it's written in.
+pub fn product_rows(top: Int, bottom: Int, habit: Habit?) -> List<i128> {
+  match habit {
+    :ones_digit_only => [i128(top) * digit(bottom, 0)]
+    :column_by_column => {
+      columns = List.filled_by(length(max(top, bottom)), place => {
+        digit_or_first(top, place) * digit_or_first(bottom, place) * worth(place)
+      })
+
+      [columns.sum()]
+    }
+    else => List.filled_by(length(bottom), place => {
+      times_digit(top, digit(bottom, place), habit)
+        * if habit == :no_placeholder { 1 } else { worth(place) }
+    })
+  }
+}
+
+fn digit_or_first(n: Int, place: Int) -> Int { digit(n, min(place, length(n) - 1)) }
+
+// Works the ones of `top`, and then writes the rest of the row to the left of them.
+fn times_digit(top: Int, by: Int, habit: Habit?, carry: Int = 0) -> i128 {
+  (rest, ones) = (top / 10, top % 10)
+  total = match habit {
+    :forgets_carry | :never_carries => ones * by
+    :adds_carry_first => (ones + carry) * by
+    :times_zero_is_n if ones * by == 0 => ones + by + carry
+    :times_zero_is_n | :carries_wrong_digit => ones * by + carry
+    else => return i128(top) * by
+  }
+
+  if rest == 0 { return total }
+
+  (written, carried) = match habit {
+    :never_carries => (total, 0)
+    :carries_wrong_digit if total > 9 => (total / 10, total % 10)
+    else => (total % 10, total / 10)
+  }
+
+  times_digit(rest, by, habit, carried) * worth(length(written)) + written
+}
