@@ -1,4 +1,5 @@
-import ./helpers { number_of }
+import ./helpers { all_methods, drawn_divisions, number_of }
+import ./plain_model
 
 fn answer(dividend: i128, divisor: i128, habit: Habit?) -> Text {
   done = work(number_of(dividend), number_of(divisor), habit)
@@ -27,6 +28,16 @@ test "each habit goes wrong in its own way" {
   expect answer(8042, 4, :skips_zeros) == "21 r 2"
 }
 
+test "each habit meets a 0 in its own way" {
+  expect answer(61205, 12, none) == "5100 r 5"
+  expect answer(61205, 12, :skips_zeros) == "51 r 5"
+  expect answer(61205, 12, :skips_last_zero) == "510 r 5"
+  expect answer(61205, 12, :drops_remainder) == "5100 r 0"
+  expect answer(61205, 12, :forgets_leftovers) == "5000 r 5"
+  expect answer(61205, 12, :divides_each_digit) == "5000 r 0"
+  expect answer(61205, 12, :writes_backwards) == "15 r 5"
+}
+
 test "a child who forgets leftovers still starts with enough digits" {
   expect answer(176, 2, :forgets_leftovers) == "83 r 0"
 }
@@ -37,4 +48,13 @@ test "a quotient that's only 0 is written by any habit" {
 
 test "no habit panics" (dividend: u64, less_one: u16, habit: Habit) {
   _ = answer(dividend, i128(less_one) + 1, habit)
+}
+
+test "each method gives the plain model's quotient and remainder" (seed: u64) {
+  for (a, b) in drawn_divisions(seed, 8) {
+    for habit in all_methods() {
+      (quotient, remainder) = plain_model.quotient_and_remainder(a, b, habit)
+      expect (a, b, habit, answer(a, b, habit)) == (a, b, habit, "{quotient} r {remainder}")
+    }
+  }
 }

@@ -42,10 +42,23 @@ pub fn drawn_pairs(seed: u64, count: Size) -> List<(Int, Int)> {
   pairs
 }
 
-fn drawn_number(edit rng: random.Rng) -> Int {
+// Dividends and divisors. Every other one has its zeros in the quotient, and not in the dividend.
+pub fn drawn_divisions(seed: u64, count: Size) -> List<(Int, Int)> {
+  var rng = random.new(seed), pairs = List<(Int, Int)>()
+  for index in 0..count {
+    drawn = drawn_number(edit rng)
+    divisor = max(drawn_number(edit rng, longest: 4), 1)
+    remainder = drawn_number(edit rng, longest: 2) % divisor
+    pairs.push((if index % 2 == 0 { drawn } else { drawn * divisor + remainder }, divisor))
+  }
+
+  pairs
+}
+
+fn drawn_number(edit rng: random.Rng, longest: Size = 8) -> Int {
   digits = [0, 0, 0, 0, 0, 0, 1, 1, 2, 3, 4, 5, 6, 7, 8, 9]
   var drawn = rng.below(10)
-  for _ in 0..rng.below(8) { drawn = drawn * 10 + digits[rng.below(digits.size)] }
+  for _ in 0..rng.below(longest) { drawn = drawn * 10 + digits[rng.below(digits.size)] }
   drawn
 }
 

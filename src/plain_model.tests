@@ -109,3 +109,27 @@ fn times_digit(top: Int, by: Int, habit: Habit?, carry: Int = 0) -> i128 {
 
   times_digit(rest, by, habit, carried) * worth(length(written)) + written
 }
+
+// Most habits of division only spoil the way that the true answer is written.
+pub fn quotient_and_remainder(dividend: Int, divisor: Int, habit: Habit?) -> (Int, Int) {
+  (quotient, remainder) = (dividend / divisor, dividend % divisor)
+  match habit {
+    :skips_zeros => (int_of("{quotient}".replace("0", "")), remainder)
+    :skips_last_zero if quotient % 10 == 0 => (quotient / 10, remainder)
+    :drops_remainder => (quotient, 0)
+    :forgets_leftovers => forgetful_division(dividend, divisor)
+    :divides_each_digit => (forgetful_division(dividend, divisor).0, 0)
+    :writes_backwards =>
+      (int_of("{quotient}".char_list().reversed().map(each => "{each}").join("")), remainder)
+    else => (quotient, remainder)
+  }
+}
+
+// Divides the fewest first digits that the divisor goes into, and then each later digit alone.
+fn forgetful_division(dividend: Int, divisor: Int) -> (Int, Int) {
+  (front, ones) = (dividend / 10, dividend % 10)
+  if front < divisor { return (dividend / divisor, dividend % divisor) }
+  (forgetful_division(front, divisor).0 * 10 + ones / divisor, ones % divisor)
+}
+
+fn int_of(digits: Str) -> Int { "0{digits}".to_int() else panic("{digits} isn't a number") }
