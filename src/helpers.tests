@@ -6,6 +6,7 @@ import ./number { Number }
 import ./paper { Step }
 import ./problem { Operator, Problem }
 import ./sheet { Scroll, Sheet, Window }
+import ./working
 
 pub fn number_of(n: i128) -> Number { Number.parse("{n}") else panic("{n} is negative") }
 
@@ -64,3 +65,15 @@ fn drawn_number(edit rng: random.Rng, longest: Size = 8) -> Int {
 
 // The right method, which is none, and then each habit.
 pub fn all_methods() -> List<Habit?> { [none] + Habit.all.map(habit => some(habit)) }
+
+// The right working's steps, and those of each habit that changes any of them and doesn't get
+// stuck.
+pub fn different_workings(problem: Problem) -> List<(Habit?, List<Step>)> {
+  var found = List<(Habit?, List<Step>)>()
+  for habit in all_methods() {
+    done = working.of(problem, habit) else continue
+    if habit is none or done.steps != found[0].1 { found.push((habit, done.steps)) }
+  }
+
+  found
+}

@@ -1,5 +1,6 @@
 import ./habit { Habit }
-import ./helpers { entry_of, picture }
+import ./helpers { different_workings, drawn_pairs, entry_of, picture, problem_of }
+import ./pencil { Page, read_words, squares_read }
 
 fn steps_of(question: Str, habit: Habit?) -> List<Step> {
   problem = entry_of("{question} = 0").problem
@@ -39,7 +40,101 @@ test "each wrong move is put into words" {
   expect steps_of("52 - 38", :zero_if_too_small)[2].words == "Ones: it can't be done, so write 0."
 }
 
+test "leaving 0s as 10s and stopping at a 0 can give one answer, but by different borrows" {
+  expect picture(steps_of("7003 - 2478", :zeros_to_tens)[..6]) == """
+         6 10 10 13
+         7  0  0  3
+      −  2  4  7  8
+    ───────────────
+                  5
+    """
+  expect picture(steps_of("7003 - 2478", :stops_at_zero)[..4]) == """
+                 13
+         7  0  0  3
+      −  2  4  7  8
+    ───────────────
+                  5
+    """
+}
+
 test "columns past the millions are numbered" {
   expect steps_of("10000000 - 1", none)[2].words
     == "Borrow from column 8: 1 becomes 0, and 0 becomes 10 in the millions."
+}
+
+// Follows a working with a pencil. `place` is the column that's being worked.
+type Follower { page: Page, habit: Habit?, place: Int = 0 }
+
+fn Follower.above(self, place: Int) -> Int {
+  @page.number_at(0, place) else @page.number_at(1, place) else panic("the column is empty")
+}
+
+fn Follower.rewrite(edit self, column: Int, was: Int, now: Int) {
+  expect column > @place and was == @above(column - 1)
+  @page.cross_out(1, column - 1)
+  @page.write(0, column - 1, "{now}", :note)
+}
+
+fn Follower.answer(edit self, column: Int, digit: Int) {
+  expect column == @place + 1 and digit <= 9
+  @page.write_number(4, @place, digit)
+  @place += 1
+}
+
+fn Follower.follow(edit self, step: Step) {
+  (above, below) = (@above(@place), @page.number_at(2, @place) else 0)
+  (shape, numbers) = read_words(step.words)
+  if not shape.contains("becomes") {
+    expect squares_read(step) == [(0, @place), (1, @place), (2, @place)]
+  }
+
+  match (shape, numbers) {
+    ("column #: # is too small to take # from.", _) =>
+      expect numbers == [@place + 1, above, below] and above < below
+    ("column #: # − # = #.", [column, a, b, digit]) => {
+      expect (a, b, digit) == (above, below, above - below)
+      @answer(column, digit)
+    }
+    ("column #: turn it around instead, # − # = #.", [column, a, b, digit]) => {
+      expect (a, b, digit) == (below, above, below - above)
+      expect @habit is :smaller_from_larger | :zero_minus_n_is_n
+      @answer(column, digit)
+    }
+    ("column #: it can't be done, so write #.", [column, 0]) => {
+      expect above < below and @habit is :zero_if_too_small | :zero_minus_n_is_zero
+      @answer(column, 0)
+    }
+    (
+      "borrow from column #: # becomes #, and # becomes # in column #.",
+      [lender, had, has, was, now, borrower],
+    ) => {
+      expect above < below and has == had - 1 and now == was + 10
+      expect lender == borrower + 1 or (lender > borrower and @habit == :jumps_over_zeros)
+      @rewrite(lender, had, has)
+      @rewrite(borrower, was, now)
+    }
+    ("column #: # becomes #, but no other column goes down.", [column, was, now]) => {
+      expect above < below
+      expect @habit is :borrows_for_free | :zeros_to_nines | :zeros_to_tens | :stops_at_zero
+      expect now == was + if @habit == :zeros_to_nines and column > @place + 1 { 9 } else { 10 }
+      @rewrite(column, was, now)
+    }
+    else => panic("these words aren't known: {step.words}")
+  }
+}
+
+test "each method's words are true of the paper, and its borrows are written as they say" (
+  seed: u64,
+) {
+  for (a, b) in drawn_pairs(seed, 3) {
+    for (habit, steps) in different_workings(problem_of(a, :minus, b)) {
+      var follower = Follower { page: Page.stacked(max(a, b), "−", min(a, b)), habit }
+      for at in 0..steps.size - 1 {
+        if at > 0 { follower.follow(steps[at]) }
+        expect follower.page.differences(steps[..at + 1]) == []
+      }
+
+      expect follower.place == "{max(a, b)}".size
+    }
+  }
 }
