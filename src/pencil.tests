@@ -38,10 +38,25 @@ pub fn Page.cross_out(edit self, row: Int, place: Int) {
   square.1 = :crossed_out
 }
 
+pub fn Page.rub_out_row(edit self, row: Int) { @squares.retain((square, _) => square.0 != row) }
+
 // The number in a square, unless it's crossed out.
 pub fn Page.number_at(self, row: Int, place: Int) -> Int? {
   (text, ink) = try @squares.get((row, place))
   if ink == :crossed_out { none } else { text.to_int() }
+}
+
+// What a row's digits stand for, going by the columns that they're in. It leaves out any from
+// `end`.
+pub fn Page.row_value(self, row: Int, end: Int) -> i128 {
+  List.filled_by(end, place => (@number_at(row, place) else 0) * worth(place)).sum()
+}
+
+// How many digits a row has, counting from the ones to the first gap.
+pub fn Page.row_length(self, row: Int) -> Int {
+  var count = 0
+  while @number_at(row, count) is not none { count += 1 }
+  count
 }
 
 // The squares in which the program's paper, after these steps, isn't the same as this page.
