@@ -1,5 +1,7 @@
 import ./habit { Habit }
-import ./helpers { entry_of, picture }
+import ./helpers { different_workings, drawn_divisions, entry_of, picture, problem_of }
+import ./pencil { Page, read_words, squares_read }
+import ./plain_model { digit, length, worth }
 
 fn steps_of(question: Str, habit: Habit?) -> List<Step> {
   problem = entry_of("{question} = 0").problem
@@ -54,4 +56,126 @@ test "each wrong move is put into words" {
 
 test "a quotient that's written backwards starts over the ones" {
   expect steps_of("516 / 4", :writes_backwards)[1].marks == [mark(quotient_row, 0, "1")]
+}
+
+// Follows a working with a pencil. The number that's being divided has its ones at `row` and
+// `place`.
+type Follower {
+  page: Page,
+  habit: Habit?,
+  dividend: Int,
+  divisor: Int,
+  row: Int = 2,
+  place: Int,
+  on_top: List<Int> = [],
+}
+
+fn Follower.new(dividend: Int, divisor: Int, habit: Habit?) -> Follower {
+  width = length(dividend)
+  var page = Page()
+  page.write_number(2, 0, dividend)
+  page.write_number(2, width + 1, divisor)
+  page.write(1, width, "┌")
+  page.write(2, width, "│")
+  page.rule(1, 0, width)
+  Follower { page, habit, dividend, divisor, place: width - 1 }
+}
+
+// The number in a row that ends in the column that's being worked.
+fn Follower.number_in(self, row: Int) -> Int {
+  Int(@page.row_value(row, length(@dividend)) / worth(@place))
+}
+
+fn Follower.squares_of(self, row: Int, width: Size) -> List<(Int, Int)> {
+  List.filled_by(width, i => (row, @place + i))
+}
+
+fn Follower.bring_down(edit self) -> Int {
+  @place -= 1
+  @page.write_number(@row, @place, digit(@dividend, @place))
+  digit(@dividend, @place)
+}
+
+// Returns the squares that it had to read.
+fn Follower.follow(edit self, words: Str) -> List<(Int, Int)> {
+  part = @number_in(@row)
+  part_squares = @squares_of(@row, length(part))
+  divisor_squares = List.filled_by(length(@divisor), i => (2, length(@dividend) + 1 + i))
+  (shape, numbers) = read_words(words.replace("once", "1 times").replace("twice", "2 times"))
+  match shape {
+    "# doesn't go into #, so take in the next digit too." => {
+      expect numbers == [@divisor, part] and part < @divisor and @on_top.is_empty()
+      @place -= 1
+      divisor_squares + part_squares
+    }
+    "# goes # times into #. write # on top." | "# doesn't go into #. write # on top." => {
+      times = part / @divisor
+      expect numbers
+        == if times == 0 { [@divisor, part, 0] } else { [@divisor, times, part, times] }
+      @page.write_number(0, if @habit == :writes_backwards { @on_top.size } else { @place }, times)
+      @on_top.push(times)
+      divisor_squares + part_squares
+    }
+    "# doesn't go into #, so write nothing on top." => {
+      expect numbers == [@divisor, part] and part < @divisor
+      expect @habit == :skips_zeros or (@habit == :skips_last_zero and @place == 0)
+      divisor_squares + part_squares
+    }
+    "# × # = #. write that under #." => {
+      times = @on_top.last() else panic("nothing is on top")
+      expect numbers == [times, @divisor, times * @divisor, part]
+      @page.write_number(@row + 1, @place, times * @divisor)
+      divisor_squares
+    }
+    "# − # = #." => {
+      below = @number_in(@row + 1)
+      expect numbers == [part, below, part - below]
+      @page.write(@row + 1, @place + length(part), "−")
+      @page.rule(@row + 2, @place, length(part))
+      @page.write_number(@row + 3, @place, part - below)
+      @row += 3
+      part_squares + @squares_of(@row - 2, length(part))
+    }
+    "bring down the #, which makes #." => {
+      brought = @bring_down()
+      expect numbers == [brought, @number_in(@row)]
+      [(2, @place)]
+    }
+    "forget the # that's left, and bring down the # by itself." => {
+      expect @habit is :forgets_leftovers | :divides_each_digit
+      for (row, place) in part_squares { @page.cross_out(row, place) }
+      brought = @bring_down()
+      expect numbers == [part, brought] and part > 0
+      [(2, @place)]
+    }
+    "there's nothing more to bring down, so the remainder is #." => {
+      expect numbers == [part] and @place == 0
+      @page.write(0, -1, "r")
+      @page.write_number(0, -1 - length(part), part)
+      part_squares
+    }
+    "there's nothing more to bring down. the # that's left is ignored." => {
+      expect numbers == [part] and @place == 0 and @habit is :drops_remainder | :divides_each_digit
+      part_squares
+    }
+    else => panic("these words aren't known: {words}")
+  }
+}
+
+test "each method's words are true of the paper, and each number is in its columns" (seed: u64) {
+  for (dividend, divisor) in drawn_divisions(seed, 4) {
+    for (habit, steps) in different_workings(problem_of(dividend, :divided_by, divisor)) {
+      expect read_words(steps[0].words).1 == [divisor, dividend]
+      var follower = Follower(dividend, divisor, habit)
+      for at, step in steps[..steps.size - 1] {
+        if at > 0 {
+          expect follower.follow(step.words).sorted() == squares_read(step)
+        }
+
+        expect follower.page.differences(steps[..at + 1]) == []
+      }
+
+      expect follower.place == 0 and follower.number_in(follower.row) < divisor
+    }
+  }
 }

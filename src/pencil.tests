@@ -7,6 +7,8 @@ import ./plain_model { digit, length, worth }
 // The text and the ink at each (row, place).
 pub type Page { squares: Map<(Int, Int), (Text, Ink)> = Map() }
 
+pub fn Page.new() -> Page { Page {} }
+
 // A subtraction or a multiplication, written down below a row for the small digits.
 pub fn Page.stacked(top: Int, sign: Str, bottom: Int) -> Page {
   width = length(max(top, bottom))
