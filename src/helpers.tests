@@ -4,6 +4,7 @@ import ./diagnosis { Entry }
 import ./habit { Habit }
 import ./number { Number }
 import ./paper { Step }
+import ./plain_model { Question }
 import ./problem { Operator, Problem }
 import ./sheet { Scroll, Sheet, Window }
 import ./working
@@ -54,6 +55,15 @@ pub fn drawn_divisions(seed: u64, count: Size) -> List<(Int, Int)> {
   }
 
   pairs
+}
+
+// As many problems of each operation as `count` says.
+pub fn drawn_questions(seed: u64, count: Size) -> List<Question> {
+  pairs = drawn_pairs(seed, count)
+  pairs.map(((a, b)) => Question { first: max(a, b), operator: :minus, second: min(a, b) })
+    + pairs.map(((first, second)) => Question { first, operator: :times, second })
+    + drawn_divisions(seed, count)
+      .map(((first, second)) => Question { first, operator: :divided_by, second })
 }
 
 fn drawn_number(edit rng: random.Rng, longest: Size = 8) -> Int {

@@ -1,6 +1,21 @@
 // What each method answers, worked out on plain integers, with no moves or paper. It shares only
-// the habits' names with the program, so that one slip can't change both.
+// the names of habits and operators with the program, so that one slip can't change both.
 import ./habit { Habit }
+import ./problem { Operator }
+
+pub data Question { first: Int, operator: Operator, second: Int }
+
+// The answer as it's shown, or none if the habit gets stuck.
+pub fn Question.answer(self, habit: Habit?) -> Text? {
+  match @operator {
+    :minus => "{try difference(@first, @second, habit)}"
+    :times => "{product(@first, @second, habit)}"
+    :divided_by => {
+      (quotient, remainder) = quotient_and_remainder(@first, @second, habit)
+      if remainder == 0 { "{quotient}" } else { "{quotient} r {remainder}" }
+    }
+  }
+}
 
 // What a 1 in this place stands for.
 pub fn worth(place: Int) -> i128 {

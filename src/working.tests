@@ -1,4 +1,5 @@
-import ./helpers { problem_of }
+import ./helpers { different_workings, drawn_questions, problem_of }
+import ./plain_model { worth }
 import ./problem { Operator }
 
 // The marks in a row that aren't crossed out, from left to right.
@@ -7,10 +8,6 @@ fn row_marks(steps: [Step], row: Size) -> List<Mark> {
     .values()
     .filter(mark => mark.spot.row == row and mark.ink != :crossed_out)
     .sorted_by(mark => -mark.spot.place)
-}
-
-fn worth(place: Int) -> i128 {
-  if place <= 0 { 1 } else { 10 * worth(place - 1) }
 }
 
 // What a row's digits stand for, going by the columns that they're in.
@@ -89,4 +86,24 @@ test "zeros at the front of an answer are crossed out at the end" {
   expect last.words == "A 0 at the front isn't needed. So 503 − 498 = 5."
   expect last.marks.map(mark => (mark.spot.place, mark.ink))
     == [(2, :crossed_out), (1, :crossed_out)]
+}
+
+test "each method's last step reads off its answer, and only crosses out zeros" (seed: u64) {
+  for question in drawn_questions(seed, 2) {
+    problem = problem_of(question.first, question.operator, question.second)
+    for (habit, steps) in different_workings(problem) {
+      answer = question.answer(habit) else panic("the model got stuck")
+      (last, before) = (steps[steps.size - 1], paper.after(steps[..steps.size - 1]))
+      expect last.reads.map(spot => before.get(spot)?.text else " ").join("")
+        == answer.replace(" ", "")
+      for mark in last.marks {
+        expect mark.text == "0" and mark.ink == :crossed_out and before.get(mark.spot)?.text == "0"
+        expect mark.spot.row == last.reads[0].row and mark.spot.place > last.reads[0].place
+      }
+
+      preface = if last.marks.is_empty() { "" } else { "A 0 at the front isn't needed. " }
+      ending = if habit is none { "So {problem} = {answer}." } else { "That gives {answer}." }
+      expect last.words == preface + ending
+    }
+  }
 }
