@@ -44,6 +44,14 @@ pub fn Entry.speaks_against(self, habit: Habit) -> Bool {
 // How many entries a habit explains, and how many speak against it.
 pub data Finding { habit: Habit, explained: Size, against: Size }
 
+// A habit is likelier if it explains more, and then if less speaks against it. Any that still tie
+// keep the order of habit.stet.
+pub spec fn comes_before(a: Finding, b: Finding) -> Bool {
+  if a.explained != b.explained { return a.explained > b.explained }
+  if a.against != b.against { return a.against < b.against }
+  Int(a.habit) < Int(b.habit)
+}
+
 // The habits to suggest, with the likeliest first.
 pub fn findings(entries: [Entry]) -> List<Finding> {
   claim every found in result {
@@ -58,6 +66,15 @@ pub fn findings(entries: [Entry]) -> List<Finding> {
     }
   }
 
+  // No habit is suggested twice.
+  claim every j in 0..result.size {
+    every i in 0..j { result[i].habit != result[j].habit }
+  }
+
+  claim every j in 0..result.size {
+    every i in 0..j { comes_before(result[i], result[j]) }
+  }
+
   // A child who got everything right is said to have no faulty habit.
   claim if entries.all(entry => is_exact(entry.problem, entry.written)) { result.is_empty() }
 
@@ -67,6 +84,11 @@ pub fn findings(entries: [Entry]) -> List<Finding> {
       if entries.any(entry => entry.is_explained_by(Habit.all[i])) {
         supported.any(found => found.habit == Habit.all[i])
       }
+    }
+
+    invariant every found in supported { Int(found.habit) < at }
+    invariant every j in 0..supported.size {
+      every i in 0..j { Int(supported[i].habit) < Int(supported[j].habit) }
     }
 
     explained = entries.count(entry => entry.is_explained_by(habit))
