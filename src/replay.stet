@@ -76,4 +76,8 @@ pub fn Replay.go_back(edit self) {
 pub fn Replay.restart(edit self) { @at = 0 }
 
 // The steps of one of the workings that are shown. One that has ended stays as it is.
-pub fn Replay.shown(self, steps: [Step]) -> [Step] { steps.first_items(@at + 1) }
+pub fn Replay.shown(self, steps: [Step]) -> [Step] {
+  claim result == steps[..min(@at + 1, steps.size)]
+
+  steps.first_items(@at + 1)
+}

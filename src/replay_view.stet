@@ -12,11 +12,19 @@ const step_time = 2s
 // The least room that's kept below the paper for a step's words.
 const words_rows = 3
 
+const right_title = "The right way"
+
 pub fn show(edit viewing: Viewing, problem_count: Size) {
+  // The right working is never passed off as the habit's, nor the habit's as the right one.
+  claim before pane(watched, title, steps, _, _) {
+    steps
+      == if title == right_title { watched.replay.right.value } else { watched.replay.wrong.value }
+  }
+
   heading(viewing, problem_count)
   var scrolled: Scroll? = none
   ui.row(height: :fill, () => {
-    pane(viewing, "The right way", viewing.replay.right.value, :green, edit scrolled)
+    pane(viewing, right_title, viewing.replay.right.value, :green, edit scrolled)
     if viewing.finding() is not none {
       count = viewing.findings.size
       which = if count > 1 { " ({viewing.choice + 1} of {count} that fit)" } else { "" }
@@ -50,6 +58,11 @@ fn heading(viewing: Viewing, problem_count: Size) {
 
 // Only a pane knows its size, so it handles the keys that scroll, and sets `scrolled` if one does.
 fn pane(viewing: Viewing, title: Str, all_steps: [Step], color: Color, edit scrolled: Scroll?) {
+  // Each step so far is drawn, and none that's still to come.
+  claim before Sheet.draw(_, drawn, _, _, _) {
+    drawn == all_steps[..min(viewing.replay.at + 1, all_steps.size)]
+  }
+
   steps = viewing.replay.shown(all_steps)
   latest = steps[steps.size - 1]
   sheet = viewing.sheet

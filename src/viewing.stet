@@ -21,15 +21,48 @@ pub type Viewing {
   pub scroll: Scroll? = none,
 }
   claim every found in @findings { @entry.is_explained_by(found.habit) }
+  claim @choice <= @findings.size
+  claim is_replay_of(@replay, @entry.problem, @findings.get(@choice))
+
+// The replay has the problem's right working, and beside it the habit's, or else nothing.
+pub spec fn is_replay_of(replay: Replay, problem: Problem, finding: Finding?) -> Bool {
+  working.of(problem, none) is some(right)
+    and replay.right.value == right.steps
+    and if finding is some(found) {
+      working.of(problem, found.habit) is some(wrong) and replay.wrong.value == wrong.steps
+    } else {
+      replay.wrong.is_empty()
+    }
+}
+
+// Its problem is the list's at its number, and it has just the list's habits that explain that one,
+// with the list's counts and order.
+pub spec fn Viewing.is_from(self, entries: [Entry]) -> Bool {
+  @index < entries.size
+    and @entry == entries[@index]
+    and @findings
+      == diagnosis.findings(entries).filter(found => @entry.is_explained_by(found.habit))
+}
 
 pub fn Viewing.new(entries: [Entry], index: Size) -> Viewing {
+  claim result.index == index and result.is_from(entries)
+  claim result.choice == 0 and result.replay.at == 0 and not result.is_playing
+
   entry = entries[index]
   findings = diagnosis.findings(entries).filter(found => entry.is_explained_by(found.habit))
   (replay, sheet) = prepare(entry.problem, findings.first())
   Viewing { index, entry, findings, choice: 0, replay, sheet }
 }
 
-pub fn Viewing.finding(self) -> Finding? { @findings.get(@choice) }
+// The habit that's named beside the replay.
+pub fn Viewing.finding(self) -> Finding? {
+  claim is_replay_of(@replay, @entry.problem, result)
+  claim if result is some(found) {
+    @entry.is_explained_by(found.habit) and not @replay.wrong.is_empty()
+  }
+
+  @findings.get(@choice)
+}
 
 // What a parent can do to a replay by hand.
 pub type Action = advance | advance_all_the_way | carry_on | go_back | restart
@@ -57,13 +90,18 @@ pub fn Viewing.play_step(edit self) {
 }
 
 pub fn Viewing.choose_next(edit self) {
+  claim @choice == if old @choice == @findings.size { 0 } else { old @choice + 1 }
+  claim @replay.at == 0 and not @is_playing
+
   (@is_playing, @scroll) = (false, none)
   @choice = (@choice + 1) % (@findings.size + 1)
-  (@replay, @sheet) = prepare(@entry.problem, @finding())
+  (@replay, @sheet) = prepare(@entry.problem, @findings.get(@choice))
 }
 
 // Both workings get the same sheet, so that their columns can be compared by eye.
 fn prepare(problem: Problem, finding: Finding?) -> (Replay, Sheet) {
+  claim is_replay_of(result.0, problem, finding) and result.0.at == 0
+
   right = steps_of(problem, none)
   wrong: List<Step> = if finding is some(found) { steps_of(problem, found.habit) } else { [] }
   sheet = Sheet.around(right, wrong)

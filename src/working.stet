@@ -8,6 +8,9 @@ import ./subtraction_steps
 
 // Returns none if the habit gets stuck.
 pub fn of(problem: Problem, habit: Habit?) -> Working? {
+  claim (result is none) == (problem.answer(habit) is none)
+  claim if result is some(done) { not done.steps.is_empty() }
+
   work = try problem.work(habit)
   var working = match work {
     :subtraction(done) => subtraction_steps.lay_out(problem, done.moves)
