@@ -46,7 +46,13 @@ pub fn Replay.last(self) -> Size { max(@right.size, @wrong.size) - 1 }
 
 pub fn Replay.is_at_parting(self) -> Bool { @parting == @at }
 
-pub fn Replay.is_past_parting(self) -> Bool { @parting is some(parting) and @at > parting }
+pub fn Replay.is_past_parting(self) -> Bool {
+  // That is, the workings had already written something different before the latest step.
+  claim result
+    == (not @wrong.is_empty() and any at in 0..@at { not write_the_same(@right, @wrong, at) })
+
+  @parting is some(parting) and @at > parting
+}
 
 pub fn Replay.can_advance(self) -> Bool { not @is_at_parting() and @at < @last() }
 
@@ -66,6 +72,9 @@ pub fn Replay.advance_all_the_way(edit self) {
 
 // This is the only way past the parting.
 pub fn Replay.carry_on(edit self) {
+  claim identical(self, Replay { ..old self, at: @at })
+  claim @at == min(old @at + 1, @last())
+
   if @at < @last() { @at += 1 }
 }
 

@@ -4,7 +4,7 @@ import extra/tui { Color, Frame, Style }
 import ./homework_view
 import ./paper { Step }
 import ./sheet { Scroll, Sheet, Window }
-import ./viewing { Viewing }
+import ./viewing { Viewing, passes_parting }
 
 // Long enough to read a step's words.
 const step_time = 2s
@@ -15,6 +15,9 @@ const words_rows = 3
 const right_title = "The right way"
 
 pub fn show(edit viewing: Viewing, problem_count: Size) {
+  // Playing never passes the parting, and nor does any key but c.
+  claim if passes_parting(old viewing, viewing) { ui.is_pressed(key: :char('c')) returned true }
+
   // The right working is never passed off as the habit's, nor the habit's as the right one.
   claim before pane(watched, title, steps, _, _) {
     steps

@@ -67,8 +67,14 @@ pub fn Viewing.finding(self) -> Finding? {
 // What a parent can do to a replay by hand.
 pub type Action = advance | advance_all_the_way | carry_on | go_back | restart
 
+pub spec fn passes_parting(from: Viewing, to: Viewing) -> Bool {
+  not from.replay.is_past_parting() and to.replay.is_past_parting()
+}
+
 // Taking a step by hand pauses the playing.
 pub fn Viewing.act(edit self, action: Action) {
+  claim if passes_parting(old self, self) { action == :carry_on }
+
   (@is_playing, @scroll) = (false, none)
   match action {
     :advance => @replay.advance()
