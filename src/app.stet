@@ -13,6 +13,11 @@ pub data App {
   viewing: Viewing? = none,
 }
 
+// An open replay is never out of date with the list.
+pub spec fn App.is_consistent(self) -> Bool {
+  if @viewing is some(viewing) { viewing.is_from(@entries) } else { true }
+}
+
 const sample_lines: List<Text> = [
   "52 - 38 = 26",
   "857 - 392 = 545",
@@ -44,6 +49,24 @@ pub fn App.start_changing(edit self) {
 
 // After a new problem the line stays open for the next, until a blank one ends it.
 pub fn App.submit(edit self) {
+  // A line that can be read is put in its place.
+  claim if old @draft is some(line)
+      and not line.text.is_blank()
+      and entry_of(line.text) returns typed {
+    @entries
+      == if line.replacing is some(index) {
+        (old @entries).with_item_at(index, typed)
+      } else {
+        old @entries + [typed]
+      }
+  }
+
+  // Whatever the line is, no other problem is lost, moved or changed.
+  claim (old @entries).size <= @entries.size
+  claim every index, entry in old @entries {
+    @entries[index] == entry or (old @draft)?.replacing == index
+  }
+
   edit draft = @draft else return
   if draft.text.is_blank() {
     @draft = none
@@ -64,9 +87,15 @@ pub fn App.submit(edit self) {
   }
 }
 
-pub fn App.watch_selected(edit self) { @viewing = Viewing(@entries, @selected) }
+pub fn App.watch_selected(edit self) {
+  claim @viewing is some(viewing) and viewing.index == @selected and viewing.is_from(@entries)
+
+  @viewing = Viewing(@entries, @selected)
+}
 
 pub fn App.remove_selected(edit self) {
+  claim @entries == (old @entries)[..old @selected] + (old @entries)[old @selected + 1..]
+
   _ = @entries.remove(@selected)
   if @selected == @entries.size and @selected > 0 { @selected -= 1 }
 }

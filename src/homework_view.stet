@@ -140,7 +140,10 @@ fn input_line(edit app: App) {
 }
 
 fn shortcuts(edit app: App) {
-  if not app.entries.is_empty() and ui.is_pressed(:enter, help: "replay") { app.watch_selected() }
+  if not app.entries.is_empty() and ui.is_pressed(:enter, help: "replay") {
+    return app.watch_selected()  // Nothing below may change the list under an open replay.
+  }
+
   if ui.is_pressed(:char('a'), help: "add") { app.start_adding("") }
   for digit in "0123456789".chars {
     if ui.is_pressed(:char(digit)) { app.start_adding("{digit}") }

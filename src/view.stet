@@ -7,6 +7,11 @@ import ./replay_view
 // This runs again after every key or timer, so change the state only inside a handler, such as
 // `if ui.is_pressed(…)` or `if ui.every(…)`.
 pub fn show(edit app: App) {
+  claim if (old app).is_consistent() { app.is_consistent() }
+  claim if old app.viewing is none and app.viewing is some(opened) {
+    opened.index == app.selected and opened.replay.at == 0
+  }
+
   if edit app.viewing is some(viewing) {
     replay_view.show(edit viewing, app.entries.size)
     if ui.is_pressed(:escape, help: "list") { app.viewing = none }
