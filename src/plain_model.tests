@@ -5,6 +5,30 @@ import ./problem { Operator }
 
 pub data Question { first: Int, operator: Operator, second: Int }
 
+pub Question is Shown {
+  fn text(self) -> Text {
+    sign = match @operator {
+      :minus => "−"
+      :times => "×"
+      :divided_by => "÷"
+    }
+
+    "{@first} {sign} {@second}"
+  }
+}
+
+pub fn Question.right_answer(self) -> Text { @answer(none) else panic("the model got stuck") }
+
+// The wrong answer of each habit that gives one.
+pub fn Question.wrong_answers(self) -> List<(Habit, Text)> {
+  right = @right_answer()
+  Habit.all.filter_map(habit => (habit, try @answer(habit))).filter(((_, given)) => given != right)
+}
+
+pub fn Question.habits_explaining(self, written: Str) -> List<Habit> {
+  @wrong_answers().filter(((_, given)) => given == written).map(((habit, _)) => habit)
+}
+
 // The answer as it's shown, or none if the habit gets stuck.
 pub fn Question.answer(self, habit: Habit?) -> Text? {
   match @operator {

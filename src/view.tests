@@ -1,38 +1,4 @@
-// A Session runs the view with no terminal.
-import extra/tui
-
-const up = "\x1b[A"
-const down = "\x1b[B"
-const right = "\x1b[C"
-const left = "\x1b[D"
-const home = "\x1b[H"
-const end = "\x1b[F"
-const escape = "\x1b"
-const erase_line = "\x15"
-
-type Screen { app: App = App {}, session: ui.Session = ui.Session.new((80, 24)) }
-
-fn Screen.frame(edit self) -> tui.Frame {
-  @session.render((edit provider) => with ui.View = edit provider { show(edit @app) })
-}
-
-// The spaces that keep an equation on one line count as ordinary ones.
-fn Screen.text(edit self) -> Text { @frame().text().replace("\u{a0}", " ") }
-
-// Returns the text on the screen after these keys.
-fn Screen.press(edit self, keys: Str) -> Text {
-  @session.send_keys(keys, uses_alt: false)
-  @text()
-}
-
-fn Screen.wait(edit self, seconds: Int) -> Text {
-  for _ in 0..seconds {
-    @session.advance(1s)
-    _ = @frame()
-  }
-
-  @text()
-}
+import ./fake_screen { Screen, down, end, erase_line, escape, home, left, right, squeezed, up }
 
 fn screen_after(keys: Str) -> Text {
   var screen = Screen {}
@@ -40,7 +6,7 @@ fn screen_after(keys: Str) -> Text {
 }
 
 fn has_row(screen: Str, words: Str) -> Bool {
-  screen.lines().any(line => line.words().list().join(" ").contains(words))
+  screen.lines().any(line => squeezed(line).contains(words))
 }
 
 test "the first screen says what to type" { expect screen_after("").contains("503 - 278 = 375") }

@@ -1,0 +1,41 @@
+// A Session runs the view with no terminal.
+import extra/term_ui as ui
+import extra/tui
+import ./app { App }
+import ./view
+
+pub const up = "\x1b[A"
+pub const down = "\x1b[B"
+pub const right = "\x1b[C"
+pub const left = "\x1b[D"
+pub const home = "\x1b[H"
+pub const end = "\x1b[F"
+pub const escape = "\x1b"
+pub const erase_line = "\x15"
+
+pub data Screen { app: App = App {}, session: ui.Session = ui.Session.new((80, 24)) }
+
+pub fn Screen.frame(edit self) -> tui.Frame {
+  @session.render((edit provider) => with ui.View = edit provider { view.show(edit @app) })
+}
+
+// The spaces that keep an equation on one line count as ordinary ones.
+pub fn Screen.text(edit self) -> Text { @frame().text().replace("\u{a0}", " ") }
+
+// Returns the text on the screen after these keys.
+pub fn Screen.press(edit self, keys: Str) -> Text {
+  @session.send_keys(keys, uses_alt: false)
+  @text()
+}
+
+pub fn Screen.wait(edit self, seconds: Int) -> Text {
+  for _ in 0..seconds {
+    @session.advance(1s)
+    _ = @frame()
+  }
+
+  @text()
+}
+
+// Leaves one space between words, and none at the ends.
+pub fn squeezed(text: Str) -> Text { text.words().list().join(" ") }
