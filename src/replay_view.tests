@@ -1,0 +1,183 @@
+// Compares the second screen with a plain model of its keys, on problems of each operation.
+import random
+import ./fake_screen { Screen, down, end, home, left, right, squeezed, up }
+import ./habit { Habit }
+import ./helpers { drawn_questions, problem_of }
+import ./paper { Spot }
+import ./plain_model { Question }
+import ./working
+
+// `choice` is a position in `habits`, or the one past their end for the right way alone. While it's
+// playing, `seconds_left` is the time until the next step.
+data Model {
+  question: Question,
+  habits: List<Habit>,
+  choice: Size = 0,
+  workings: List<List<Step>> = [],
+  parting: Int? = none,
+  at: Int = 0,
+  seconds_left: Int? = none,
+}
+
+fn Model.steps(self, habit: Habit?) -> List<Step> {
+  problem = problem_of(@question.first, @question.operator, @question.second)
+  (working.of(problem, habit) else panic("it got stuck")).steps
+}
+
+// The parting is found as a parent would find it, by comparing the two papers after each step.
+fn Model.choose(edit self, choice: Size) {
+  (@choice, @at, @seconds_left) = (choice, 0, none)
+  (@workings, @parting) = ([@steps(none)], none)
+  habit = @habits.get(choice) else return
+  @workings.push(@steps(habit))
+  var at = 0
+  while paper.after(@workings[0][..at + 1]) == paper.after(@workings[1][..at + 1]) { at += 1 }
+  @parting = at
+}
+
+fn Model.step_count(self) -> Int { @workings.map(steps => steps.size).max() else 0 }
+
+// The furthest step that can be reached without c.
+fn Model.stop(self) -> Int {
+  if @parting is some(parting) and @at <= parting { parting } else { @step_count() - 1 }
+}
+
+fn Model.go_to(edit self, at: Int) { (@at, @seconds_left) = (at, none) }
+
+fn Model.play(edit self) {
+  @go_to(min(@at + 1, @stop()))
+  if @at < @stop() { @seconds_left = 2 }
+}
+
+fn Model.press(edit self, key: Str) {
+  if key == right or key == "\r" { @go_to(min(@at + 1, @stop())) }
+  if key == left { @go_to(max(@at - 1, 0)) }
+  if key == home { @go_to(0) }
+  if key == end { @go_to(@stop()) }
+  if key == "c" and @parting == @at { @go_to(@at + 1) }
+  if key == "\t" and not @habits.is_empty() { @choose((@choice + 1) % (@habits.size + 1)) }
+  if key == " " {
+    if @seconds_left is none { @play() } else { @seconds_left = none }
+  }
+}
+
+fn Model.wait_a_second(edit self) {
+  seconds = @seconds_left else return
+  if seconds == 1 { @play() } else { @seconds_left = seconds - 1 }
+}
+
+fn Model.status(self) -> Text {
+  position = "Step {@at + 1} of {@step_count()}."
+  match @parting {
+    some(parting) if @at == parting => "{position} The workings part here."
+    some(parting) if @at > parting => "{position} They parted at step {parting + 1}."
+    else => position
+  }
+}
+
+// Draws a working's steps so far, on paper that has room for the whole of both workings.
+fn Model.paper_rows(self, steps: [Step], pane_width: Int) -> List<Text> {
+  marks = @workings.flat_map(each => each.flat_map(step => step.marks))
+  places = marks.map(mark => mark.spot.place)
+  (rightmost, leftmost) = (places.min() else 0, places.max() else 0)
+  square = 1 + (marks.map(mark => mark.text.char_count()).max() else 0)
+  margin = (pane_width - (leftmost - rightmost + 1) * square) / 2
+  written = paper.after(steps)
+  List.filled_by(1 + (marks.map(mark => mark.spot.row).max() else 0), row => {
+    var line = " ".repeat(margin)
+    for place in reverse rightmost..=leftmost {
+      line.add((written.get(Spot { row, place })?.text else "").pad_start(square))
+    }
+
+    line.replace(" ".repeat(square - 1) + "─", "─".repeat(square)).trim_end()
+  })
+}
+
+// The screen is large enough that nothing is cut short or scrolls.
+const screen_width = 180
+const screen_height = 44
+
+fn check_screen(text: Str, model: Model) {
+  lines = text.lines()
+  expect lines[lines.size - 2].trim() == model.status()
+  if model.habits.get(model.choice) is some(habit) { expect lines[1].contains(habit.title) }
+
+  expect lines[2].count("╭") == model.workings.size
+  width = screen_width / model.workings.size
+  for side, all_steps in model.workings {
+    rows = lines[2..lines.size - 3].map(line => cells(line, side * width + 1, width - 2))
+    expect rows[0].starts_with([" The right way", " With the habit"][side])
+
+    so_far = all_steps[..min(model.at + 1, all_steps.size)]
+    expected = model.paper_rows(so_far, width - 2)
+    expect rows[1..1 + expected.size] == expected
+    expect squeezed(rows[1 + expected.size..].join(" ")) == so_far[so_far.size - 1].words
+  }
+}
+
+fn cells(line: Str, from: Size, count: Size) -> Text {
+  var text = ""
+  for letter in line.char_list()[from..from + count] { text.push_char(letter) }
+  text.trim_end()
+}
+
+// Types a problem, and opens its replay.
+fn open(question: Question, written: Str) -> (Screen, Model) {
+  var screen = Screen { session: ui.Session.new((screen_width, screen_height)) }
+  var model = Model { question, habits: question.habits_explaining(written) }
+  model.choose(0)
+  check_screen(screen.press("\x1b[200~{question} = {written}\x1b[201~\r\r\r"), model)
+  (screen, model)
+}
+
+fn press_both(key: Str, edit screen: Screen, edit model: Model) {
+  model.press(key)
+  check_screen(screen.press(key), model)
+}
+
+fn wait_both(edit screen: Screen, edit model: Model) {
+  model.wait_a_second()
+  check_screen(screen.wait(1), model)
+}
+
+test "after any keys and waits, each side shows just its own steps so far" (seed: u64) {
+  var rng = random.new(seed)
+  question = drawn_questions(seed, 1)[rng.below(3)]
+  written = rng.choice(question.wrong_answers())?.1 else question.right_answer()
+  var (screen, model) = open(question, written)
+  keys = [right, right, "\r", " ", " ", end, end, "c", "c", left, home, "\t", up, down, "<", ">"]
+  for _ in 0..20 {
+    if rng.chance(if model.seconds_left is none { 0.1 } else { 0.7 }) {
+      wait_both(edit screen, edit model)
+    } else {
+      press_both(keys[rng.below(keys.size)], edit screen, edit model)
+    }
+  }
+}
+
+test "each habit plays as far as its parting, where nothing but c goes on" {
+  habit = each(Habit.all)
+  question = [
+    Question { first: 6010, operator: :minus, second: 1866 },
+    Question { first: 608, operator: :times, second: 79 },
+    Question { first: 7502, operator: :divided_by, second: 3 },
+  ].first_where(one => one.answer(habit) != one.right_answer()) else panic("the habit does no harm")
+  written = question.answer(habit) else panic("the model got stuck")
+  var (screen, model) = open(question, written)
+  while model.habits[model.choice] != habit { press_both("\t", edit screen, edit model) }
+
+  press_both(" ", edit screen, edit model)
+  while model.seconds_left is not none { wait_both(edit screen, edit model) }
+  expect model.parting == model.at
+  check_screen(screen.wait(5), model)
+
+  for key in [right, "\r", " ", end, "C"] { check_screen(screen.press(key), model) }
+  for event in screen.session.active_events() {
+    var trial = copy screen
+    trial.session.send_event(event)
+    expect trial.wait(3).contains("They parted") == (event is :key(:char('c'), :plain))
+  }
+
+  for key in ["c", end] { press_both(key, edit screen, edit model) }
+  expect screen.text().contains("That gives {written}.")
+}
