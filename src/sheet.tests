@@ -1,0 +1,29 @@
+import random
+import ./helpers { drawn_questions, problem_of }
+import ./working
+
+fn cells(frame: Frame) -> List<List<Char>> {
+  frame.runs().map(row => row.map(run => run.text).join("").pad_end(frame.columns).char_list())
+}
+
+test "scrolling only hides part of the paper, and keeps the problem over its columns" (seed: u64) {
+  var rng = random.new(seed)
+  for question in drawn_questions(seed, 2) {
+    problem = problem_of(question.first, question.operator, question.second)
+    steps = (working.of(problem, none) else panic("it got stuck")).steps
+    sheet = Sheet.around(steps)
+    (columns, rows) = (sheet.columns(), sheet.rows)
+    whole = cells(sheet.draw(steps, :usual, Window { columns, rows }, Scroll {}))
+
+    window = Window { columns: 1 + rng.below(columns), rows: 1 + rng.below(rows) }
+    furthest = Scroll { columns: columns - window.columns, rows: rows - window.rows }
+    expect sheet.limit(Scroll { columns, rows }, window) == furthest
+
+    scroll = Scroll { columns: rng.below(furthest.columns + 1), rows: rng.below(furthest.rows + 1) }
+    problem_rows = if question.operator == :divided_by { 3 } else { 4 }
+    pinned = if window.rows >= 2 * problem_rows { problem_rows } else { 0 }
+    in_sight = whole[..pinned] + whole[pinned + scroll.rows..window.rows + scroll.rows]
+    expect cells(sheet.draw(steps, :usual, window, scroll))
+      == in_sight.map(row => copy row[scroll.columns..scroll.columns + window.columns])
+  }
+}
