@@ -16,3 +16,20 @@ test "anything but digits is refused" {
 }
 
 test "a number reads back as it was written" (n: u64) { expect reread("{n}") == "{n}" }
+
+test "each digit is read into its place and printed from it, with or without commas" (
+  digits: [Digit; 40],
+  extra: u8,
+) {
+  ones_first = digits[..extra % 41] + [7]
+  var plain = "", grouped = ""
+  for place, digit in reverse ones_first {
+    plain.add("{digit}")
+    grouped.add(if place > 0 and place % 3 == 0 { "{digit}," } else { "{digit}" })
+  }
+
+  for text in [plain, grouped] {
+    expect Number.parse(text)?.digits == ones_first
+    expect reread(text) == plain
+  }
+}
