@@ -145,7 +145,10 @@ fn take_action(action: Action, marked: Marked, edit screen: Screen, edit model: 
     :add_refused => _ = screen.press("1-2=1\r{escape}")
     :change => {
       // The selection can move while a line is open, and mustn't take the change with it.
-      _ = screen.press("e{erase_line}{marked.pasted()}{up}\r")
+      changing = screen.press("e{erase_line}{marked.pasted()}{up}")
+      expect panel_rows(changing, "Change #{model.selected + 1} ")
+        == ["{marked.question} = {marked.written}"]
+      _ = screen.press("\r")
       model.list[model.selected] = marked
     }
     :give_up_change => _ = screen.press("e{erase_line}{marked.pasted()}{escape}")

@@ -207,3 +207,5 @@ test "a carry of more than 9 goes above the next column too" {
   follow_each_method(999_999_999_999, 111_111_111_111)
   follow_each_method(9999, 99)  // Adding the carry first makes it grow.
 }
+
+test "a single row goes right below the line" { follow_each_method(4076, each(0, 1, 8)) }

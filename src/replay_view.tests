@@ -66,6 +66,11 @@ fn Model.wait_a_second(edit self) {
   if seconds == 1 { @play() } else { @seconds_left = seconds - 1 }
 }
 
+fn Model.title(self) -> Text {
+  "With the habit"
+    + if @habits.size == 1 { "" } else { " ({@choice + 1} of {@habits.size} that fit)" }
+}
+
 fn Model.status(self) -> Text {
   position = "Step {@at + 1} of {@step_count()}."
   match @parting {
@@ -106,7 +111,8 @@ fn check_screen(text: Str, model: Model) {
   width = screen_width / model.workings.size
   for side, all_steps in model.workings {
     rows = lines[2..lines.size - 3].map(line => cells(line, side * width + 1, width - 2))
-    expect rows[0].starts_with([" The right way", " With the habit"][side])
+    expect squeezed(rows[0].replace("─", ""))
+      == if side == 0 { "The right way" } else { model.title() }
 
     so_far = all_steps[..min(model.at + 1, all_steps.size)]
     expected = model.paper_rows(so_far, width - 2)

@@ -27,3 +27,26 @@ test "scrolling only hides part of the paper, and keeps the problem over its col
       == in_sight.map(row => copy row[scroll.columns..scroll.columns + window.columns])
   }
 }
+
+test "what's crossed out, small, just written or just read is drawn so" {
+  steps = (working.of(problem_of(653, :minus, 128), none) else panic("it got stuck")).steps
+  sheet = Sheet.around(steps)
+  window = Window { columns: sheet.columns(), rows: sheet.rows }
+  (count, crossed_out, small, written, looked_at) = each(
+    (1, "", "", "", ""),
+    (3, "5 3", "", "4 13", ""),    // The borrow.
+    (4, "5 3", "4", "5", "13 8"),  // 13 − 8 = 5.
+  )
+  frame = sheet.draw(steps[..count], :green, window, Scroll {})
+  expect text_where(frame, style => style.strike) == crossed_out
+  expect text_where(frame, style => style.color == :cyan) == small
+  expect text_where(frame, style => style.reverse) == written
+  expect text_where(frame, style => style.underline) == looked_at
+}
+
+fn text_where(frame: Frame, is_wanted: fn(Style) -> Bool) -> Text {
+  frame.runs()
+    .flat_map(row => row.filter(run => is_wanted(run.style)))
+    .map(run => run.text)
+    .join(" ")
+}

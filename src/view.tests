@@ -137,6 +137,7 @@ test "a tall working scrolls to its latest step, below the problem" {
   parted = screen.press(end)
   expect has_row(parted, "7 │ 9 8 7 6 5 4 3 2") and has_row(parted, "− 4 9")
   expect parted.contains("↑") and not parted.contains("↓")
+  expect parted.contains("the remainder is 3.")
 
   // Scrolling stops at the top, so one press of Down moves it again.
   expect not screen.press(up.repeat(50)).contains("↑")
