@@ -3,6 +3,7 @@ import extra/term_ui as ui
 import ./app { App }
 import ./homework_view
 import ./replay_view
+import ./viewing { passes_parting }
 
 // This runs again after every key or timer, so change the state only inside a handler, such as
 // `if ui.is_pressed(…)` or `if ui.every(…)`.
@@ -10,6 +11,11 @@ pub fn show(edit app: App) {
   claim if (old app).is_consistent() { app.is_consistent() }
   claim if old app.viewing is none and app.viewing is some(opened) {
     opened.index == app.selected and opened.replay.at == 0
+  }
+
+  // This also covers any key that's added here, outside the replay's own screen.
+  claim if old app.viewing is some(from) and app.viewing is some(to) and passes_parting(from, to) {
+    ui.is_pressed(key: :char('c')) returned true
   }
 
   if edit app.viewing is some(viewing) {
