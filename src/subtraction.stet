@@ -64,6 +64,7 @@ pub fn work(top: Number, bottom: Number, habit: Habit?) -> Work? {
         return none
       }
 
+      // A borrow leaves alone the columns that have already been worked.
       prove if habit is none { value_below(tops, place) == value_below(before, place) }
 
       column.top = tops[place]
