@@ -7,6 +7,10 @@
   We say no: only wrong answers are explained.
 - May the workings go on after they "stop where they first part"? Stepping and playing both stop
   there. A key of its own then carries on, so that a parent can see the child's answer come out.
+- Are "Leaves 0s as 10s when borrowing across them" and "Borrows from a 0 and changes nothing" two
+  habits? The second gives the same answer wherever the first gives one, so a wrong answer never
+  points to the first alone. We keep both, since they write different borrows, which a parent can
+  compare with the child's page. The first gets stuck if there's a 0 or nothing below such a 10.
 
 ## Rules that must always hold
 1. The right working ends in the exact answer, including any remainder, however long the numbers are.
@@ -17,7 +21,12 @@
 4. The number of problems that a habit is said to explain is the number that it does explain.
 5. Side by side, the workings stop at the first step where they write something different: no
    sooner, and no later.
-6. The digits on the paper are the ones that were worked out, each in its own column.
+6. The digits on the paper are the ones that were worked out, each in its own column. So are the
+   small carries and borrows, and a step's words are true of the paper, but for the habit's mistake.
+7. No habit is suggested twice.
+8. A replay shows the workings of the problem that I chose and the habit that it names, and only the
+   steps so far. Nothing but the key c takes it past the parting.
+9. Adding, changing or deleting a problem leaves the others as they were.
 
 ## Other rules
 - Only whole numbers are taken. Commas are allowed between groups of three digits.
@@ -31,7 +40,9 @@
   column is left to borrow from, it gives no answer and explains nothing.
 - "Explains 3 of 8 problems" counts every problem in the list, right or wrong, of any operation.
 - Habits that explain more come first. In a tie, so do those that would have spoiled fewer of the
-  child's right answers. The list names those answers.
+  child's right answers. The list names those answers. Any that still tie keep the order of
+  src/habit.stet.
+- For the two habits about a 0 on top, a 1 that has lent counts as a 0.
 - The workings part where anything that's written differs, including a borrow or a carry, even if
   that column's digit comes out the same.
 - A replay opens paused. Playing takes a step every two seconds, and a step by hand pauses it.

@@ -54,14 +54,36 @@ For numbers of any length, as long as memory lasts:
 - A habit explains a problem exactly when the child's answer is wrong and the habit's method gives
   the same digits and remainder. The habits that are suggested are exactly those that explain at
   least one problem, and each one's count is the number that it explains.
+- No habit is suggested twice. Those that explain more come first, and in a tie, those that would
+  have spoiled fewer right answers.
+- Entering a line that can be read adds its problem, or replaces the one being changed. Deleting
+  removes the selected problem. Neither loses or changes any other.
+- A replay opens at the first step of the selected problem, with just the habits that explain it,
+  and its counts are the list's. It has that problem's right working, and that of the chosen habit,
+  and the side that's titled "The right way" is given the right one.
 - The parting is the first step at which two workings write something different. Stepping on, or
-  skipping ahead, goes as far as that and no further.
+  skipping ahead, goes as far as that and no further. No playing, and no key but c, goes past it.
+- Each side's paper is drawn from all of its steps so far, and from no later one.
+
+## Where the proofs stop
+- They take each habit's method as it's written, and don't say that it does what its title says.
+- They say which workings a replay has, but not what marks and words are in those. Nor do they rule
+  out a crash in laying a working out or drawing it. That's the assumption that `stet prove` lists:
+  that `working.of` returns.
+- They begin after a line has been read, and end before anything is put in the screen's cells. They
+  take the terminal library's word for which key was pressed.
 
 ## What's only tested
-- That each habit's method does what its title says, against answers worked by hand, and the order
-  in which habits are suggested.
+The drawn problems mostly have up to eight digits, and are rich in 0s and 1s.
+- That each habit's method does what its title says. Its answers are compared with some worked by
+  hand, and on drawn problems with a plain model, src/plain_model.tests.
+- The paper and the words, for the right method and every habit. On drawn problems, a test follows
+  each step's words on a page of its own, checks each number that's said, and compares every square,
+  including the small carries and borrows. A wrong answer's paper has to part from the right one's.
+- That the list shows the proved results. Its marks, counts, problem numbers and order of habits are
+  compared with a plain list's, after each of a drawn run of adds, edits and deletes.
+- That a replay shows them. Its titles, step number, papers and words are compared with a model's,
+  after drawn keys and waits, and each habit is played as far as its parting. These and the list's
+  comparisons use a screen that's large enough for everything.
+- Scrolling, on drawn windows. Small screens and highlights have only a few examples.
 - Reading a typed line, and printing numbers.
-- The paper and the words. On generated problems, the paper shows each method's answer, the right
-  working's rows are in their columns, its equations are true, and a wrong answer's paper parts from
-  the right one's.
-- The screens, keys, playing and scrolling, and so that the proved results are the ones shown.

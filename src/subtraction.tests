@@ -88,3 +88,11 @@ test "each method gives the plain model's difference, for any four digits from 0
     for bottom in numbers[..at + 1] { check_against_model(top, bottom, all_methods()) }
   }
 }
+
+// NOTES.md asks whether these are two habits.
+test "wherever leaving 0s as 10s gives an answer, stopping at a 0 gives it too" (seed: u64) {
+  for (a, b) in drawn_pairs(seed, 50) {
+    given = answer(max(a, b), min(a, b), :zeros_to_tens) else continue
+    expect answer(max(a, b), min(a, b), :stops_at_zero) == given
+  }
+}
