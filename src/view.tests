@@ -32,6 +32,13 @@ test "a right answer that speaks against a habit is named" {
     .contains("explains 1 of 2 problems: #1, but would have spoiled #2")
 }
 
+test "a 0 that the child wrote isn't blamed on a habit that leaves it out" {
+  screen = screen_after("80/4=02\r17/5=3r0\r")
+  expect has_row(screen, "1 80 ÷ 4 02 20 ✗ 1 habit fits")
+  expect has_row(screen, "2 17 ÷ 5 3 r 0 3 r 2 ✗ no habit fits")
+  expect screen.contains("Writes the quotient from right to left") and not screen.contains("Leaves")
+}
+
 test "it says so when there's no habit to suggest" {
   expect screen_after("6x7=42\r").contains("Every answer is right.")
   expect screen_after("6x7=41\r").contains("None that this program knows.")
