@@ -1,4 +1,5 @@
-import ./helpers { entry_of }
+import ./helpers { drawn_questions, entry_of, problem_of }
+import ./working
 
 fn findings_for(lines: [Str]) -> List<Finding> { findings(lines.map(line => entry_of(line))) }
 
@@ -39,3 +40,52 @@ test "in a tie, a habit that a right answer speaks against comes later" {
 }
 
 test "no problems give no findings" { expect findings([]) == [] }
+
+// The most digits that an answer could have, going by the habit's paper: those that it writes, even
+// if they're then crossed out, and a 0 over each digit of a dividend that comes before those.
+fn room_on_paper(problem: Problem, habit: Habit) -> Int {
+  done = working.of(problem, habit) else panic("it got stuck")
+  places = done.steps
+    .flat_map(step => step.marks.map(mark => mark.spot))
+    .filter(spot => spot.row == done.answer_row and spot.place >= 0)
+    .map(spot => spot.place)
+  digit_count = Set.of(places).size
+  if problem.operator != :divided_by or habit == :writes_backwards { return digit_count }
+  digit_count + problem.first.digits.size - 1 - (places.max() else panic("nothing is on top"))
+}
+
+test "an answer is kept as written, and fits a habit only if its paper could read so" (seed: u64) {
+  for question in drawn_questions(seed, 1) {
+    problem = problem_of(question.first, question.operator, question.second)
+    for (habit, given) in question.wrong_answers() {
+      room = room_on_paper(problem, habit)
+      (whole, _) = given.cut(' ')
+      for width in [whole.size, room, room + 1] {
+        written = "0".repeat(width - whole.size) + given
+        entry = entry_of("{question} = {written}")
+        expect (written, habit, entry.is_explained_by(habit)) == (written, habit, width <= room)
+        expect "{entry.written}" == written
+      }
+
+      if question.operator == :divided_by and given == whole {
+        steps = (working.of(problem, habit) else panic("it got stuck")).steps
+        is_nothing_left = not steps.any(step => step.words.contains("is ignored"))
+        entry = entry_of("{question} = {given} r 0")
+        expect entry.is_explained_by(habit) == is_nothing_left
+        expect "{entry.written}" == "{given} r 0"
+      }
+    }
+  }
+}
+
+test "extra zeros don't make a right answer wrong, or change what it speaks against" (seed: u64) {
+  for question in drawn_questions(seed, 1) {
+    right = question.right_answer()
+    ending = if question.operator == :divided_by and not right.has('r') { " r 0" } else { "" }
+    entry = entry_of("{question} = 000{right}{ending}")
+    expect entry.is_right()
+    for habit in Habit.all {
+      expect entry.speaks_against(habit) == (question.answer(habit) != right)
+    }
+  }
+}
