@@ -1,8 +1,9 @@
 # Notes
 
 ## Open questions about the spec
-- Does "digit for digit" count zeros at the front? Children differ on writing 025 or 25, so they
-  aren't counted, and "r 0" is the same as no remainder. Every other digit has to match.
+- Does "digit for digit" let a child leave off zeros at the front? Children differ on writing 016 or
+  16, so we say yes: 80 ÷ 4 = 2 fits writing the quotient backwards, which puts 02 on the paper.
+  Otherwise 512 − 508 = 16 would no longer fit taking the smaller digit from the larger.
 - Does a habit "explain" a problem that the child got right, if it gives the right answer there too?
   We say no: only wrong answers are explained.
 - May the workings go on after they "stop where they first part"? Stepping and playing both stop
@@ -30,6 +31,11 @@
 
 ## Other rules
 - Only whole numbers are taken. Commas are allowed between groups of three digits.
+- A child's answer is shown with the digits that were typed. Zeros at its front and "r 0" never make
+  it wrong, and zeros at the front of a remainder don't matter at all.
+- A wrong answer with zeros at its front fits only a habit that writes as many there. A quotient that
+  isn't written backwards may also have a 0 over each first digit that the divisor doesn't go into,
+  as in 137 ÷ 4 = 034. An answer with "r 0" doesn't fit a habit that leaves off a remainder.
 - The signs are `-` `−` `–`, `x` `X` `*` `×`, and `/` `:` `÷`. A remainder follows `r` or `R`.
 - A subtraction that would go below 0, a division by 0, a line with no answer, and a remainder on
   anything but a division are refused with a reason, and the line stays to be corrected.

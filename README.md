@@ -51,9 +51,11 @@ For numbers of any length, as long as memory lasts:
 - The right method always finishes, with the exact difference, product, or quotient and remainder.
   No method, right or wrong, can crash or run forever.
 - An answer is marked right exactly when it is right.
-- A habit explains a problem exactly when the child's answer is wrong and the habit's method gives
-  the same digits and remainder. The habits that are suggested are exactly those that explain at
-  least one problem, and each one's count is the number that it explains.
+- A habit explains a problem only if the child's answer is wrong and the habit's method gives the
+  same number and remainder. It always does then, unless the child wrote a 0 at the front or "r 0".
+  Which habits those zeros fit is only tested.
+- The habits that are suggested are exactly those that explain at least one problem, and each one's
+  count is the number that it explains.
 - No habit is suggested twice. Those that explain more come first, and in a tie, those that would
   have spoiled fewer right answers.
 - Entering a line that can be read adds its problem, or replaces the one being changed. Deleting

@@ -1,42 +1,52 @@
 // Marks a child's answers, and finds the habits that would reproduce the wrong ones.
 import ./habit { Habit }
 import ./number
-import ./problem { Answer, Problem, is_exact }
+import ./problem { Answer, Problem, WrittenAnswer, is_exact }
 
 pub type Entry {
   pub readonly problem: Problem,
-  pub readonly written: Answer,
+  pub readonly written: WrittenAnswer,
   pub readonly right: Answer,
-  // The habits that give the child's answer, whether that's right or wrong.
+  // The habits that give the child's answer. Only a wrong one has to match digit for digit.
   agreeing: List<Habit>,
 }
   claim is_exact(@problem, @right)
-  claim every habit: Habit { @agreeing.has(habit) == (@problem.answer(habit) == @written) }
+  claim every habit: Habit {
+    @agreeing.has(habit) == agrees(@problem, habit, @written, @right)
+  }
 
-pub fn Entry.new(problem: Problem, written: Answer) -> Entry {
+pub fn Entry.new(problem: Problem, written: WrittenAnswer) -> Entry {
   claim result.problem == problem and result.written == written
 
   right = problem.answer(none) else panic("the right method never gets stuck")
-  agreeing = Habit.all.filter(habit => problem.answer(habit) == written)
+  agreeing = Habit.all.filter(habit => agrees(problem, habit, written, right))
   Entry { problem, written, right, agreeing }
 }
 
-pub fn Entry.is_right(self) -> Bool {
-  claim result == is_exact(@problem, @written)
+fn agrees(problem: Problem, habit: Habit, written: WrittenAnswer, right: Answer) -> Bool {
+  if written.answer() == right { return problem.answer(habit) == right }
+  problem.reproduces(habit, written)
+}
 
-  proof one_exact_answer(@problem, @written, @right)
-  @written == @right
+pub fn Entry.is_right(self) -> Bool {
+  claim result == is_exact(@problem, @written.answer())
+
+  proof one_exact_answer(@problem, @written.answer(), @right)
+  @written.answer() == @right
 }
 
 pub fn Entry.is_explained_by(self, habit: Habit) -> Bool {
-  claim result == (not is_exact(@problem, @written) and @problem.answer(habit) == @written)
+  claim result
+    == (not is_exact(@problem, @written.answer()) and @problem.reproduces(habit, @written))
+  claim if result { @problem.answer(habit) == @written.answer() }
 
   not @is_right() and @agreeing.has(habit)
 }
 
 // A right answer that the habit would have spoiled is a reason to doubt the habit.
 pub fn Entry.speaks_against(self, habit: Habit) -> Bool {
-  claim result == (is_exact(@problem, @written) and @problem.answer(habit) != @written)
+  claim result
+    == (is_exact(@problem, @written.answer()) and @problem.answer(habit) != @written.answer())
 
   @is_right() and not @agreeing.has(habit)
 }
@@ -76,7 +86,9 @@ pub fn findings(entries: [Entry]) -> List<Finding> {
   }
 
   // A child who got everything right is said to have no faulty habit.
-  claim if entries.all(entry => is_exact(entry.problem, entry.written)) { result.is_empty() }
+  claim if entries.all(entry => is_exact(entry.problem, entry.written.answer())) {
+    result.is_empty()
+  }
 
   var supported = List<Finding>()
   for at, habit in Habit.all {

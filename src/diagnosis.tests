@@ -17,6 +17,16 @@ test "the remainder has to match too" {
   expect findings_for([each("619 / 6 = 13 r 2", "619 / 6 = 13")]) == []
 }
 
+test "zeros at the front fit a habit that has columns for them" {
+  (line, habit) = each(
+    ("512 - 508 = 016", Habit.smaller_from_larger),
+    ("137 / 4 = 034", :drops_remainder),
+    ("1000 / 10 = 001", :writes_backwards),
+  )
+  expect entry_of(line).is_explained_by(habit)
+  expect not entry_of(line.replace("= ", "= 0")).is_explained_by(habit)
+}
+
 test "a right answer isn't explained, even by a habit that gives it" {
   expect findings_for(["58 - 32 = 26", "11 x 11 = 121", "84 / 4 = 21"]) == []
 }

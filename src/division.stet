@@ -20,7 +20,8 @@ pub type Move =
   | bring_down_alone(place: Size, forgotten: Number)
   | drop_remainder(Number)
 
-pub data Work { moves: List<Move>, quotient: Number, remainder: Number }
+// `front_zeros` is how many zeros may be written in front of the quotient.
+pub data Work { moves: List<Move>, front_zeros: Size, quotient: Number, remainder: Number }
 
 pub fn work(dividend: Number, divisor: Number, habit: Habit?) -> Work {
   require not divisor.is_zero()
@@ -80,8 +81,18 @@ pub fn work(dividend: Number, divisor: Number, habit: Habit?) -> Work {
     }
   }
 
-  Work { moves, quotient: Number(quotient), remainder: left }
+  // Some children write a 0 over each of the first digits that the divisor doesn't go into. In a
+  // quotient that's written backwards, those zeros wouldn't be at the front.
+  front_zeros = if habit == :writes_backwards {
+    number.front_zeros(quotient)
+  } else {
+    moves.count(move => move is :look_further(_))
+  }
+
+  Work { moves, front_zeros, quotient: Number(quotient), remainder: left }
 }
+
+pub fn Work.leaves_off_remainder(self) -> Bool { @moves.any(move => move is :drop_remainder(_)) }
 
 fn skips_zero_at(place: Size, habit: Habit?) -> Bool {
   habit == :skips_zeros or (habit == :skips_last_zero and place == 0)

@@ -9,7 +9,9 @@ import ./problem { Operator, Problem }
 import ./sheet { Scroll, Sheet, Window }
 import ./working
 
-pub fn number_of(n: i128) -> Number { Number.parse("{n}") else panic("{n} is negative") }
+pub fn number_of(n: i128) -> Number {
+  Number(number.parse_digits("{n}") else panic("{n} is negative"))
+}
 
 pub fn entry_of(line: Str) -> Entry {
   app.entry_of(line) catch refusal { panic("{refusal.message}") }

@@ -17,7 +17,8 @@ pub type Move =
   | start_adding(width: Size)
   | add(Sum)
 
-pub data Work { moves: List<Move>, product: Number }
+// `front_zeros` is how many zeros are written in front of the product.
+pub data Work { moves: List<Move>, front_zeros: Size, product: Number }
 
 // A row's digits, with the zeros that hold it in place.
 type Row = List<Digit>
@@ -39,7 +40,7 @@ pub fn work(top: Number, bottom: Number, habit: Habit?) -> Work {
   }
 
   digits = if rows is [only] { only } else { add_rows(rows, habit, edit moves) }
-  Work { moves, product: Number(digits) }
+  Work { moves, front_zeros: number.front_zeros(digits), product: Number(digits) }
 }
 
 fn multiply_row(

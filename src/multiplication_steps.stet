@@ -1,6 +1,7 @@
 // Puts a long multiplication's moves on paper and into words.
 import ./habit { Habit }
 import ./multiplication { Factor, Move, Product, Sum, Written }
+import ./number
 import ./paper { Mark, Spot, Step, Working, bottom_row, mark, notes_row, top_row }
 import ./problem { Problem }
 
@@ -107,6 +108,6 @@ fn with_carry(lead: Str, carry: Size, total: Size, is_forgotten: Bool) -> Text {
 }
 
 fn written_words(written: Written) -> Text {
-  digits = written.digits.reversed().map(digit => "{digit}").join("")
+  digits = number.digits_text(written.digits)
   if written.carry == 0 { "Write {digits}." } else { "Write {digits} and carry {written.carry}." }
 }

@@ -37,7 +37,7 @@ pub fn Number.new(take digits: List<Digit>) -> Number {
 }
 
 // Reads digits such as "1003", or "1,003" if the commas are in their usual places.
-pub fn Number.parse(text: Str) -> Number? {
+pub fn parse_digits(text: Str) -> List<Digit>? {
   groups = text.split(',').list()
   var digits = List<Digit>()
   for index, group in groups {
@@ -46,7 +46,15 @@ pub fn Number.parse(text: Str) -> Number? {
     for byte in group.bytes { digits.push(try byte.to_digit(10)) }
   }
 
-  Number(digits.reversed())
+  digits.reversed()
+}
+
+// How many zeros at the front could be left off. The ones digit always stays.
+pub fn front_zeros(digits: [Digit]) -> Size {
+  claim if digits.size <= 1 or digits[digits.size - 1] != 0 { result == 0 }
+
+  if digits.is_empty() { return 0 }
+  digits.size - 1 - (digits.find_last_where(digit => digit != 0) else 0)
 }
 
 pub fn Number.is_zero(self) -> Bool {
@@ -58,6 +66,8 @@ pub fn Number.is_zero(self) -> Bool {
 // A column to the left of a number's digits counts as 0.
 pub fn digit_at(digits: [Digit], place: Size) -> Digit { digits.get(place) else 0 }
 
+pub fn digits_text(digits: [Digit]) -> Text { digits.reversed().map(digit => "{digit}").join("") }
+
 pub Number is Shown {
-  fn text(self) -> Text { @digits.reversed().map(digit => "{digit}").join("") }
+  fn text(self) -> Text { digits_text(@digits) }
 }

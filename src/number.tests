@@ -1,4 +1,4 @@
-fn reread(text: Str) -> Text? { Number.parse(text).map(number => "{number}") }
+fn reread(text: Str) -> Text? { parse_digits(text).map(digits => "{Number(digits)}") }
 
 test "zeros at the front are dropped, and others are kept" {
   expect reread("00500") == "500"
@@ -29,7 +29,7 @@ test "each digit is read into its place and printed from it, with or without com
   }
 
   for text in [plain, grouped] {
-    expect Number.parse(text)?.digits == ones_first
+    expect parse_digits(text) == ones_first
     expect reread(text) == plain
   }
 }

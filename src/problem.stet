@@ -2,7 +2,7 @@
 import ./division
 import ./habit { Habit }
 import ./multiplication
-import ./number { Number }
+import ./number { Digit, Number }
 import ./subtraction
 
 pub table Operator | sign: Str {
@@ -20,6 +20,20 @@ pub type Problem {
 
 // The remainder is 0 unless there's one from a division.
 pub data Answer { number: Number, remainder: Number = Number([]) }
+
+// An answer with just the digits that a child wrote, even zeros that don't change its value. The
+// remainder has no digits if none was written.
+pub data WrittenAnswer { digits: List<Digit>, remainder: List<Digit> = [] }
+
+pub fn WrittenAnswer.answer(self) -> Answer {
+  Answer { number: Number(@digits), remainder: Number(@remainder) }
+}
+
+// It has no 0 at the front and no "r 0".
+pub spec fn WrittenAnswer.is_plain(self) -> Bool {
+  (@digits.size <= 1 or @digits[@digits.size - 1] != 0)
+    and (@remainder.is_empty() or number.value(@remainder) != 0)
+}
 
 pub type Work =
   | subtraction(subtraction.Work)
@@ -73,6 +87,28 @@ pub fn Problem.work(self, habit: Habit?) -> Work? {
 
 pub fn Problem.answer(self, habit: Habit?) -> Answer? { (try @work(habit)).answer() }
 
+// A child may leave off zeros that don't change the answer, but any that they did write have to
+// suit the habit too: 02 for 80 ÷ 4 doesn't come of leaving 0s out.
+pub fn Problem.reproduces(self, habit: Habit, written: WrittenAnswer) -> Bool {
+  claim if result { @answer(habit) == written.answer() }
+  claim if written.is_plain() and @answer(habit) == written.answer() { result }
+
+  done = @work(habit) else return false
+  answer = written.answer()
+  has_r_0 = not written.remainder.is_empty() and answer.remainder.is_zero()
+  done.answer() == answer
+    and number.front_zeros(written.digits) <= done.front_zeros()
+    and not (has_r_0 and done is :division(divided) and divided.leaves_off_remainder())
+}
+
+fn Work.front_zeros(self) -> Size {
+  match self {
+    :subtraction(done) => done.front_zeros
+    :multiplication(done) => done.front_zeros
+    :division(done) => done.front_zeros
+  }
+}
+
 pub fn Work.answer(self) -> Answer {
   match self {
     :subtraction(done) => Answer { number: done.difference }
@@ -88,5 +124,12 @@ pub Problem is Shown {
 pub Answer is Shown {
   fn text(self) -> Text {
     if @remainder.is_zero() { "{@number}" } else { "{@number} r {@remainder}" }
+  }
+}
+
+pub WrittenAnswer is Shown {
+  fn text(self) -> Text {
+    whole = number.digits_text(@digits)
+    if @remainder.is_empty() { whole } else { "{whole} r {number.digits_text(@remainder)}" }
   }
 }

@@ -17,7 +17,8 @@ pub type Move =
   | take_upside_down(Column, Digit)
   | give_up(Column)
 
-pub data Work { moves: List<Move>, difference: Number }
+// `front_zeros` is how many zeros are written in front of the difference.
+pub data Work { moves: List<Move>, front_zeros: Size, difference: Number }
 
 // Returns none if the method gets stuck, as when there's nothing left to borrow from.
 pub fn work(top: Number, bottom: Number, habit: Habit?) -> Work? {
@@ -76,7 +77,7 @@ pub fn work(top: Number, bottom: Number, habit: Habit?) -> Work? {
     digits.push(digit)
   }
 
-  Work { moves, difference: Number(digits) }
+  Work { moves, front_zeros: number.front_zeros(digits), difference: Number(digits) }
 }
 
 // What a habit writes under a column that's too small, if it doesn't borrow there.

@@ -1,6 +1,6 @@
 // Reads what a parent types: a problem and the child's answer, such as "618 / 6 = 13 r 0".
-import ./number { Number }
-import ./problem { Answer, Operator, Problem }
+import ./number { Digit, Number }
+import ./problem { Operator, Problem, WrittenAnswer }
 
 pub table Refusal | message: Str {
   no_operator     | "Put -, x or / between two numbers, as in 503 - 278 = 375."
@@ -18,7 +18,7 @@ table operator_of(sign: Char) -> Operator? {
   else                     => none
 }
 
-pub fn read(line: Str) -> (Problem, Answer) {
+pub fn read(line: Str) -> (Problem, WrittenAnswer) {
   (question, written) = line.cut('=')
   problem = read_problem(question)
   if written is not some(answer) or answer.is_blank() { fail Refusal.no_answer }
@@ -36,13 +36,17 @@ fn read_problem(text: Str) -> Problem {
   fail Refusal.no_operator
 }
 
-fn read_answer(text: Str, operator: Operator) -> Answer {
+fn read_answer(text: Str, operator: Operator) -> WrittenAnswer {
   lower = text.lower_ascii()
   (whole, rest) = lower.cut('r')
-  number = read_number(whole)
-  remainder = rest else return Answer { number }
+  digits = read_digits(whole)
+  remainder = rest else return WrittenAnswer { digits }
   if operator != :divided_by { fail Refusal.stray_remainder }
-  Answer { number, remainder: read_number(remainder) }
+  WrittenAnswer { digits, remainder: read_digits(remainder) }
 }
 
-fn read_number(text: Str) -> Number { Number.parse(text.trim()) else fail Refusal.not_a_number }
+fn read_number(text: Str) -> Number { Number(read_digits(text)) }
+
+fn read_digits(text: Str) -> List<Digit> {
+  number.parse_digits(text.trim()) else fail Refusal.not_a_number
+}

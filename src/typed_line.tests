@@ -4,12 +4,17 @@ fn reread(line: Str) -> Text {
 }
 
 test "each operation can be typed in several ways" {
-  expect reread(each("503-278=375", " 503 − 278 = 375 ", "503 – 278 = 0375")) == "503 − 278 = 375"
+  expect reread(each("503-278=375", " 503 − 278 = 375 ", "503 – 278 = 375")) == "503 − 278 = 375"
   expect reread("1,047 {each("x", "X", "*", "×")} 36 = 1,452") == "1047 × 36 = 1452"
   expect reread("17 {each("/", ":", "÷")} 5 = 3{each("r2", " R 2")}") == "17 ÷ 5 = 3 r 2"
 }
 
-test "a remainder of 0 is the same as none" { expect reread("15/5=3 r 0") == "15 ÷ 5 = 3" }
+test "zeros that don't change the answer are kept, but not those in the problem" {
+  expect reread("0503 - 278 = 0375") == "503 − 278 = 0375"
+  expect read("503 - 278 = 0375").1.answer() == read("503 - 278 = 375").1.answer()
+  expect reread("15/5=3 r 0") == "15 ÷ 5 = 3 r 0"
+  expect read("15/5=3 r 0").1.answer() == read("15/5=3").1.answer()
+}
 
 test "a line that can't be worked is refused, with the reason" {
   expect read(each("", "12", "12 + 3 = 15", "12 = 3 - 1")) fails :no_operator
@@ -24,7 +29,8 @@ test "a line that can't be worked is refused, with the reason" {
 test "the answers of the right methods read back" (a: u32, b: u16, operator: Operator) {
   (problem, _) = read("{Int(a) + b + 1} {operator.sign} {Int(b) + 1} = 0")
   right = problem.answer(none) else panic("it got stuck")
-  expect read("{problem} = {right}") == (problem, right)
+  (same, written) = read("{problem} = {right}")
+  expect (same, written.answer(), "{written}") == (problem, right, "{right}")
 }
 
 test "no line panics" (line: Str) {
