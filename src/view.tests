@@ -176,6 +176,19 @@ test "the digit that a step writes is in sight" {
   }
 }
 
+test "the last step shows the whole answer, if there's room for it" {
+  (line, answer) = each(
+    ("697127x90256=217191606412", "6 2 9 1 9 8 9 4 5 1 2"),
+    ("89750001/33097=2711", "2 7 1 1 r 2 4 0 3 4"),
+  )
+  expect has_row(screen_after("{line}\r\r\r{end}c{end}"), answer)
+}
+
+test "the digit of the quotient at which the workings part is in sight on a short screen" {
+  var screen = Screen { session: ui.Session.new((60, 14)) }
+  expect has_row(screen.press("7502/3=25r2\r\r\r{end}"), "│ 2 5 0 ││")
+}
+
 test "a screen of any size can be drawn" (columns: u8, rows: u8) {
   var screen = Screen { session: ui.Session.new((columns % 100, rows % 30)) }
   for keys in ["", "s", "1\r", "{escape}\r", end, "{down}>"] { _ = screen.press(keys) }
