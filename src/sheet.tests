@@ -1,5 +1,5 @@
 import random
-import ./helpers { drawn_questions, problem_of }
+import ./helpers { different_workings, drawn_questions, problem_of }
 import ./working
 
 fn cells(frame: Frame) -> List<List<Char>> {
@@ -25,6 +25,43 @@ test "scrolling only hides part of the paper, and keeps the problem over its col
     in_sight = whole[..pinned] + whole[pinned + scroll.rows..window.rows + scroll.rows]
     expect cells(sheet.draw(steps, :usual, window, scroll))
       == in_sight.map(row => copy row[scroll.columns..scroll.columns + window.columns])
+  }
+}
+
+// How many squares it takes to cover these rows or places.
+fn extent(positions: [Int]) -> Int { (positions.max() else -1) + 1 - (positions.min() else 0) }
+
+// Follows the last of these steps in a drawn window that's only just wide enough for it.
+fn check_in_sight(sheet: Sheet, steps: [Step], edit rng: random.Rng) {
+  step = steps[steps.size - 1]
+  written = step.marks.filter(mark => mark.ink is :plain | :note and mark.text != "")
+  spots = if written.is_empty() { copy step.reads } else { paper.spots(written) }
+  columns = extent(spots.map(spot => spot.place)) * sheet.square + rng.below(3)
+  window = Window { columns, rows: 1 + rng.below(sheet.rows) }
+  pinned = sheet.pinned_rows(window)
+  rows = spots.map(spot => Int(spot.row)).filter(row => row >= pinned)
+  if pinned + extent(rows) > window.rows { return }
+
+  everything = Window { columns: sheet.columns(), rows: sheet.rows }
+  frames = [
+    sheet.draw(steps, :green, window, sheet.follow(step, window)),
+    sheet.draw(steps, :green, everything, Scroll {}),
+  ]
+
+  highlights = frames.map(frame => text_where(frame, style => {
+    if written.is_empty() { style.underline } else { style.reverse }
+  }))
+
+  expect (step.words, highlights[0]) == (step.words, highlights[1])
+}
+
+test "what a step writes, or else reads, is in sight in any window with room for it" (seed: u64) {
+  var rng = random.new(seed)
+  for question in drawn_questions(seed, 1) {
+    workings = different_workings(problem_of(question.first, question.operator, question.second))
+    (right, other) = (workings[0].1, workings[rng.below(workings.size)].1)
+    sheet = Sheet.around(right, other)
+    for count in 2..=other.size { check_in_sight(sheet, other[..count], edit rng) }
   }
 }
 
