@@ -51,4 +51,6 @@
 - For the two habits about a 0 on top, a 1 that has lent counts as a 0.
 - The workings part where anything that's written differs, including a borrow or a carry, even if
   that column's digit comes out the same.
+- A paper that doesn't fit scrolls to show what the latest step wrote, or what it read if it wrote
+  nothing, or as much of that as there's room for. Each side follows its own step.
 - A replay opens paused. Playing takes a step every two seconds, and a step by hand pauses it.

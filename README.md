@@ -87,5 +87,6 @@ The drawn problems mostly have up to eight digits, and are rich in 0s and 1s.
 - That a replay shows them. Its titles, step number, papers and words are compared with a model's,
   after drawn keys and waits, and each habit is played as far as its parting. These and the list's
   comparisons use a screen that's large enough for everything.
-- Scrolling, on drawn windows. Small screens and highlights have only a few examples.
+- Scrolling, on drawn windows, and that it keeps each step in sight where there's room. Small screens
+  and highlights have only a few examples.
 - Reading a typed line, and printing numbers.

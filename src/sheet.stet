@@ -47,11 +47,31 @@ pub fn Sheet.limit(self, scroll: Scroll, window: Window) -> Scroll {
   }
 }
 
-// The scroll that shows the lowest square of a step, which is where its work is.
+// The scroll that shows what a step writes, or what it reads if it writes nothing. Within that, it
+// keeps near the step's lowest square, which is where its work is.
 pub fn Sheet.follow(self, step: Step, window: Window) -> Scroll {
-  spot = (paper.spots(step.marks) + step.reads).min_by(each => -each.row) else return Scroll {}
-  middle = @column_of(spot) + @square / 2
-  @limit(Scroll { columns: middle - window.columns / 2, rows: spot.row + 1 - window.rows }, window)
+  lowest = (paper.spots(step.marks) + step.reads).min_by(each => -each.row) else return Scroll {}
+  written = step.marks.filter(mark => mark.ink is :plain | :note and not mark.text.is_empty())
+  spots = if written.is_empty() { copy step.reads } else { paper.spots(written) }
+
+  centered = @column_of(lowest) + @square / 2 - window.columns / 2
+  columns = spots.flat_map(spot => [@column_of(spot), @column_of(spot) + @square - 1])
+
+  pinned = @pinned_rows(window)
+  rows = spots.filter(spot => spot.row >= pinned).map(spot => spot.row - pinned)
+  scroll = Scroll {
+    columns: nearest_showing(columns, centered, window.columns),
+    rows: nearest_showing(rows, lowest.row + 1 - window.rows, window.rows - pinned),
+  }
+
+  @limit(scroll, window)
+}
+
+// Along one direction, the scroll nearest to `wanted` that shows these cells, or as many as fit.
+fn nearest_showing(cells: [Int], wanted: Int, room: Int) -> Int {
+  (some(first), some(last)) = (cells.min(), cells.max()) else return wanted
+  ending_at_last = last + 1 - room
+  wanted.clamp(min(first, ending_at_last), max(first, ending_at_last))
 }
 
 // The problem stays in sight while the rows below it scroll, unless that leaves them too little

@@ -167,10 +167,7 @@ test "the digit that a step writes is in sight" {
   screen.session.resize((40, 24))
   _ = screen.press("{line}\r\r\r")
   while screen.app.viewing is some(viewing) and viewing.replay.can_advance() {
-    // The + goes at the far end of a line that's wider than the screen.
-    writes = viewing.replay.right[viewing.replay.at + 1].marks.any(
-      mark => mark.ink == :plain and mark.text != "+"
-    )
+    writes = viewing.replay.right[viewing.replay.at + 1].marks.any(mark => mark.ink == :plain)
     _ = screen.press(right)
     expect not writes or not ui.highlighted_text(screen.frame()).is_blank()
   }
