@@ -16,6 +16,12 @@ test "zeros that don't change the answer are kept, but not those in the problem"
   expect read("15/5=3 r 0").1.answer() == read("15/5=3").1.answer()
 }
 
+test "any kind of space may stand around a number" {
+  space = each("\u{a0}", "\u{2009}", "\u{202f}")
+  expect reread("17 ÷ 5 = 3 r 2 ".replace(" ", space)) == "17 ÷ 5 = 3 r 2"
+  expect read("17 ÷ 5 ={space}") fails :no_answer
+}
+
 test "a line that can't be worked is refused, with the reason" {
   expect read(each("", "12", "12 + 3 = 15", "12 = 3 - 1")) fails :no_operator
   expect read(each("12 - 3", "12 - 3 = ")) fails :no_answer
