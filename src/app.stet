@@ -51,7 +51,7 @@ pub fn App.start_changing(edit self) {
 pub fn App.submit(edit self) {
   // A line that can be read is put in its place.
   claim if old @draft is some(line)
-      and not line.text.is_blank()
+      and not typed_line.is_blank(line.text)
       and entry_of(line.text) returns typed {
     @entries
       == if line.replacing is some(index) {
@@ -68,7 +68,7 @@ pub fn App.submit(edit self) {
   }
 
   edit draft = @draft else return
-  if draft.text.is_blank() {
+  if typed_line.is_blank(draft.text) {
     @draft = none
     return
   }

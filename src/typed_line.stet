@@ -1,4 +1,5 @@
 // Reads what a parent types: a problem and the child's answer, such as "618 / 6 = 13 r 0".
+import unicode
 import ./number { Digit, Number }
 import ./problem { Operator, Problem, WrittenAnswer }
 
@@ -21,9 +22,11 @@ table operator_of(sign: Char) -> Operator? {
 pub fn read(line: Str) -> (Problem, WrittenAnswer) {
   (question, written) = line.cut('=')
   problem = read_problem(question)
-  if written is not some(answer) or answer.is_blank() { fail Refusal.no_answer }
+  if written is not some(answer) or is_blank(answer) { fail Refusal.no_answer }
   (problem, read_answer(answer, problem.operator))
 }
+
+pub fn is_blank(text: Str) -> Bool { unicode.trim(text).is_empty() }
 
 fn read_problem(text: Str) -> Problem {
   for sign in text.chars {
@@ -48,5 +51,5 @@ fn read_answer(text: Str, operator: Operator) -> WrittenAnswer {
 fn read_number(text: Str) -> Number { Number(read_digits(text)) }
 
 fn read_digits(text: Str) -> List<Digit> {
-  number.parse_digits(text.trim()) else fail Refusal.not_a_number
+  number.parse_digits(unicode.trim(text)) else fail Refusal.not_a_number
 }

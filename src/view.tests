@@ -59,6 +59,10 @@ test "letters are typed while a line is open, and are commands after it" {
   expect screen.app.entries.is_empty() and screen.session.has_quit()
 }
 
+test "a line with nothing but spaces ends the typing" {
+  expect not screen_after("a{each(" ", "\u{a0}")}\r").contains("Add a problem")
+}
+
 test "a problem can be changed, and the habits follow" {
   screen = screen_after("s{down}e\x7f\x7f\x7f465\r")
   expect has_row(screen, "2 857 − 392 465 465 ✓ right")
