@@ -59,7 +59,8 @@ For numbers of any length, as long as memory lasts:
 - No habit is suggested twice. Those that explain more come first, and in a tie, those that would
   have spoiled fewer right answers.
 - Entering a line that can be read adds its problem, or replaces the one being changed. Deleting
-  removes the selected problem. Neither loses or changes any other.
+  removes the selected problem. Neither loses or changes any other, and a line that's refused changes
+  no problem at all.
 - A replay opens at the first step of the selected problem, with just the habits that explain it,
   and its counts are the list's. It has that problem's right working, and that of the chosen habit,
   and the side that's titled "The right way" is given the right one.

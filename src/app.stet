@@ -61,6 +61,9 @@ pub fn App.submit(edit self) {
       }
   }
 
+  // Only such a line changes the list.
+  claim @entries == old @entries or (old @draft is some(line) and entry_of(line.text) returns _)
+
   // Whatever the line is, no other problem is lost, moved or changed.
   claim (old @entries).size <= @entries.size
   claim every index, entry in old @entries {

@@ -26,6 +26,9 @@ pub data Answer { number: Number, remainder: Number = Number([]) }
 pub data WrittenAnswer { digits: List<Digit>, remainder: List<Digit> = [] }
 
 pub fn WrittenAnswer.answer(self) -> Answer {
+  claim result.number.value() == number.value(@digits)
+  claim result.remainder.value() == number.value(@remainder)
+
   Answer { number: Number(@digits), remainder: Number(@remainder) }
 }
 

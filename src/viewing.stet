@@ -75,6 +75,15 @@ pub spec fn passes_parting(from: Viewing, to: Viewing) -> Bool {
 pub fn Viewing.act(edit self, action: Action) {
   claim if passes_parting(old self, self) { action == :carry_on }
 
+  // The claim above would let every action do nothing.
+  claim match action {
+    :advance => @replay.at == old @replay.at + if (old @replay).can_advance() { 1 } else { 0 }
+    :advance_all_the_way => @replay.at >= old @replay.at and not @replay.can_advance()
+    :carry_on => @replay.at == min(old @replay.at + 1, @replay.last())
+    :go_back => @replay.at == max(old @replay.at - 1, 0)
+    :restart => @replay.at == 0
+  }
+
   (@is_playing, @scroll) = (false, none)
   match action {
     :advance => @replay.advance()
