@@ -12,6 +12,16 @@
   habits? The second gives the same answer wherever the first gives one, so a wrong answer never
   points to the first alone. We keep both, since they write different borrows, which a parent can
   compare with the child's page. The first gets stuck if there's a 0 or nothing below such a 10.
+  So 503 − 7 = 4106 fits no habit. It could write the 10 whole instead, and then that would fit.
+- Should "Divides each digit, ignoring all that's left" ignore a first digit that's too small? It
+  takes in the next digit, as the right method does, so for 176 ÷ 2 it gives 83, and 33 fits no
+  habit. Taken at its word it would give 33, and 0 for any divisor above 9.
+- Should there be a limit on a number's length? There's none, so thousands of digits times thousands
+  can use up the memory, and the list would be lost. Long before that, at 80 by 24, the list cuts an
+  answer of more than 15 digits short, and a replay may cut a step's words from about 11 digits
+  times 11. Both end in "…", and the paper can still be scrolled.
+- Should deleting or quitting ask first? Each takes one key, and neither can be undone.
+- Should a paste of several lines add several problems? It's joined into one line, and refused.
 
 ## Rules that must always hold
 1. The right working ends in the exact answer, including any remainder, however long the numbers are.

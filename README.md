@@ -44,7 +44,7 @@ problem with the answer that your child wrote, and press Enter. A blank line or 
 | Esc | back to the list |
 
 Numbers may be of any length, but a replay's memory grows with the product of the two lengths: about
-90 MB for 300 digits times 300, and 900 MB for 1,000 times 1,000.
+90 MB for 300 digits times 300, and 1 GB for 1,000 times 1,000.
 
 ## What's proved
 For numbers of any length, as long as memory lasts:
@@ -75,6 +75,8 @@ For numbers of any length, as long as memory lasts:
   that `working.of` returns.
 - They begin after a line has been read, and end before anything is put in the screen's cells. They
   take the terminal library's word for which key was pressed.
+- They say what adding, changing, deleting and stepping do, but not that each key does the one that
+  it should. Nor do they cover the 8 in "explains 3 of 8 problems".
 
 ## What's only tested
 The drawn problems mostly have up to eight digits, and are rich in 0s and 1s.
@@ -88,6 +90,7 @@ The drawn problems mostly have up to eight digits, and are rich in 0s and 1s.
 - That a replay shows them. Its titles, step number, papers and words are compared with a model's,
   after drawn keys and waits, and each habit is played as far as its parting. These and the list's
   comparisons use a screen that's large enough for everything.
+- Which habits fit an answer with a 0 at the front or "r 0". That's compared with each habit's paper.
 - Scrolling, on drawn windows, and that it keeps each step in sight where there's room. Small screens
   and highlights have only a few examples.
 - Reading a typed line, and printing numbers.
