@@ -1,27 +1,11 @@
 # Notes
 
 ## Open questions about the spec
-- Does "digit for digit" let a child leave off zeros at the front? Children differ on writing 016 or
-  16, so we say yes: 80 ÷ 4 = 2 fits writing the quotient backwards, which puts 02 on the paper.
-  Otherwise 512 − 508 = 16 would no longer fit taking the smaller digit from the larger.
-- Does a habit "explain" a problem that the child got right, if it gives the right answer there too?
-  We say no: only wrong answers are explained.
-- May the workings go on after they "stop where they first part"? Stepping and playing both stop
-  there. A key of its own then carries on, so that a parent can see the child's answer come out.
-- Are "Leaves 0s as 10s when borrowing across them" and "Borrows from a 0 and changes nothing" two
-  habits? The second gives the same answer wherever the first gives one, so a wrong answer never
-  points to the first alone. We keep both, since they write different borrows, which a parent can
-  compare with the child's page. The first gets stuck if there's a 0 or nothing below such a 10.
-  So 503 − 7 = 4106 fits no habit. It could write the 10 whole instead, and then that would fit.
+- Should "Leaves 0s as 10s when borrowing across them" write a 10 whole? It gets stuck if there's a
+  0 or nothing below such a 10, so 503 − 7 = 4106 fits no habit.
 - Should "Divides each digit, ignoring all that's left" ignore a first digit that's too small? It
   takes in the next digit, as the right method does, so for 176 ÷ 2 it gives 83, and 33 fits no
   habit. Taken at its word it would give 33, and 0 for any divisor above 9.
-- Should there be a limit on a number's length? There's none, so thousands of digits times thousands
-  can use up the memory, and the list would be lost. Long before that, at 80 by 24, the list cuts an
-  answer of more than 15 digits short, and a replay may cut a step's words from about 11 digits
-  times 11. Both end in "…", and the paper can still be scrolled.
-- Should deleting or quitting ask first? Each takes one key, and neither can be undone.
-- Should a paste of several lines add several problems? It's joined into one line, and refused.
 
 ## Rules that must always hold
 1. The right working ends in the exact answer, including any remainder, however long the numbers are.
@@ -41,8 +25,15 @@
 
 ## Other rules
 - Only whole numbers are taken. Commas are allowed between groups of three digits.
+- Numbers have no limit on their length, and README.md gives the cost. At 80 by 24, the list cuts an
+  answer of more than 15 digits short, and a replay may cut a step's words from about 11 digits
+  times 11. Both end in "…", and the paper can still be scrolled.
+- A paste of several problems is joined into one line, and refused.
+- Deleting and quitting don't ask first, and can't be undone.
 - A child's answer is shown with the digits that were typed. Zeros at its front and "r 0" never make
   it wrong, and zeros at the front of a remainder don't matter at all.
+- A child may leave off zeros at the front, so 80 ÷ 4 = 2 fits writing the quotient backwards, which
+  puts 02 on the paper.
 - A wrong answer with zeros at its front fits only a habit that writes as many there. A quotient that
   isn't written backwards may also have a 0 over each first digit that the divisor doesn't go into,
   as in 137 ÷ 4 = 034. An answer with "r 0" doesn't fit a habit that leaves off a remainder.
@@ -54,13 +45,19 @@
 - In a division, a 0 in the quotient is followed by the next digit, with no subtraction of 0.
 - One habit is tried at a time, and it's followed wherever it applies. If it gets stuck, as when no
   column is left to borrow from, it gives no answer and explains nothing.
+- Only wrong answers are explained, even if a habit gives a right one too.
 - "Explains 3 of 8 problems" counts every problem in the list, right or wrong, of any operation.
 - Habits that explain more come first. In a tie, so do those that would have spoiled fewer of the
   child's right answers. The list names those answers. Any that still tie keep the order of
   src/habit.stet.
 - For the two habits about a 0 on top, a 1 that has lent counts as a 0.
+- "Leaves 0s as 10s when borrowing across them" and "Borrows from a 0 and changes nothing" are two
+  habits. They often give the same answer, but write different borrows, which a parent can compare
+  with the child's page.
 - The workings part where anything that's written differs, including a borrow or a carry, even if
   that column's digit comes out the same.
+- Stepping and playing both stop at the parting. The key c carries on past it, so that a parent can
+  see the child's answer come out.
 - A paper that doesn't fit scrolls to show what the latest step wrote, or what it read if it wrote
   nothing, or as much of that as there's room for. Each side follows its own step.
 - A replay opens paused. Playing takes a step every two seconds, and a step by hand pauses it.
