@@ -3,6 +3,8 @@ import ./working
 
 fn findings_for(lines: [Str]) -> List<Finding> { findings(lines.map(line => entry_of(line))) }
 
+fn habits_for(line: Str) -> List<Habit> { findings_for([line]).map(found => found.habit) }
+
 test "a habit is found, with the number of problems that it explains" {
   expect findings_for(["52 - 38 = 26", "431 - 256 = 225", "70 - 19 = 3", "6 x 7 = 42"])
     == [Finding { habit: :smaller_from_larger, explained: 2, against: 0 }]
@@ -25,6 +27,20 @@ test "zeros at the front fit a habit that has columns for them" {
   )
   expect entry_of(line).is_explained_by(habit)
   expect not entry_of(line.replace("= ", "= 0")).is_explained_by(habit)
+}
+
+test "a one-digit divisor divides each digit, from the very first" {
+  expect habits_for(each("176 / 2 = 33", "176 / 2 = 033", "177 / 2 = 33")) == [:divides_each_digit]
+  expect habits_for("176 / 2 = 83") == [:forgets_leftovers]
+  expect habits_for("759 / 3 = 213") == [:forgets_leftovers, :divides_each_digit]
+}
+
+test "dividing each digit writes one digit for each, and no remainder" {
+  expect habits_for(each("176 / 2 = 0033", "177 / 2 = 33 r 0", "177 / 2 = 83")) == []
+}
+
+test "dividing each digit by a longer divisor starts with enough digits" {
+  expect habits_for("1575 / 12 = 100") == [:divides_each_digit]
 }
 
 test "a right answer isn't explained, even by a habit that gives it" {

@@ -100,6 +100,17 @@ test "only c goes past the parting, to the child's answer" {
   expect screen.press(home).contains("Step 1 of 7.")
 }
 
+test "dividing each digit parts at the 0 over a first digit that's too small" {
+  var screen = Screen {}
+  parted = screen.press("176/2={each("33", "033")}\r\r\r{end}")
+  expect parted.contains("Divides each digit, ignoring all that's left: explains 1 of 1 problem")
+  expect parted.contains("Step 2 of 10. The workings part here.")
+  expect has_row(parted, "│ ││ 0 │")
+
+  last = screen.press("c{end}")
+  expect has_row(last, "│ 8 8 ││ 0 3 3 │") and last.contains("gives 33.")
+}
+
 test "Tab goes through the habits that fit, and then the right way alone" {
   var screen = Screen {}
   expect screen.press("70-19=69\r\r\r").contains("Takes the smaller digit from the larger")
