@@ -32,6 +32,11 @@ pub fn work(dividend: Number, divisor: Number, habit: Habit?) -> Work {
       and 0 <= result.remainder.value() < divisor.value()
   }
 
+  claim if habit == :divides_each_digit and divisor.digits is [only] {
+    result.remainder.is_zero()
+      and result.quotient.value() == value(dividend.digits.map(digit => digit / only))
+  }
+
   multiples = times_table(divisor)
   forgets = habit == :forgets_leftovers or habit == :divides_each_digit
   var moves = List<Move>(), quotient = List<Digit>(), left = Number([])

@@ -157,6 +157,8 @@ pub fn quotient_and_remainder(dividend: Int, divisor: Int, habit: Habit?) -> (In
     :skips_last_zero if quotient % 10 == 0 => (quotient / 10, remainder)
     :drops_remainder => (quotient, 0)
     :forgets_leftovers => forgetful_division(dividend, divisor)
+    :divides_each_digit if divisor < 10 =>
+      (int_of("{dividend}".bytes.map(each => "{(each - '0') / divisor}").join("")), 0)
     :divides_each_digit => (forgetful_division(dividend, divisor).0, 0)
     :writes_backwards =>
       (int_of("{quotient}".char_list().reversed().map(each => "{each}").join("")), remainder)

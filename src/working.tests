@@ -88,6 +88,22 @@ test "zeros at the front of an answer are crossed out at the end" {
     == [(2, :crossed_out), (1, :crossed_out)]
 }
 
+test "no method writes over a digit, except to cross it out or to change a small one" (seed: u64) {
+  for question in drawn_questions(seed, 2) {
+    problem = problem_of(question.first, question.operator, question.second)
+    for (_, steps) in different_workings(problem) {
+      var written = Map<paper.Spot, Mark>()
+      for mark in steps.flat_map(step => copy step.marks) {
+        if written.get(mark.spot) is some(earlier) and earlier.ink != :note {
+          expect mark == Mark { ..earlier, ink: :crossed_out }
+        }
+
+        written[mark.spot] = mark
+      }
+    }
+  }
+}
+
 test "each method's last step reads off its answer, and only crosses out zeros" (seed: u64) {
   for question in drawn_questions(seed, 2) {
     problem = problem_of(question.first, question.operator, question.second)
