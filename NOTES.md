@@ -3,9 +3,6 @@
 ## Open questions about the spec
 - Should "Leaves 0s as 10s when borrowing across them" write a 10 whole? It gets stuck if there's a
   0 or nothing below such a 10, so 503 − 7 = 4106 fits no habit.
-- Should "Divides each digit, ignoring all that's left" ignore a first digit that's too small? It
-  takes in the next digit, as the right method does, so for 176 ÷ 2 it gives 83, and 33 fits no
-  habit. Taken at its word it would give 33, and 0 for any divisor above 9.
 
 ## Rules that must always hold
 1. The right working ends in the exact answer, including any remainder, however long the numbers are.
@@ -43,6 +40,11 @@
 - Subtraction borrows from the top number, handing a ten down across zeros a column at a time.
 - In a multiplication the second number goes below, and each of its digits gets a row, even a 0.
 - In a division, a 0 in the quotient is followed by the next digit, with no subtraction of 0.
+- With a one-digit divisor, "Divides each digit, ignoring all that's left" divides each digit of the
+  dividend alone, from the very first, and writes no remainder. A first digit that's too small gets
+  a 0 over it, and is crossed out in the same step, so 176 ÷ 2 gives 033. No digit is brought down
+  until something has been subtracted. With a longer divisor, the habit starts with as many digits
+  as the right method does.
 - One habit is tried at a time, and it's followed wherever it applies. If it gets stuck, as when no
   column is left to borrow from, it gives no answer and explains nothing.
 - Only wrong answers are explained, even if a habit gives a right one too.

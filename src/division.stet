@@ -17,6 +17,7 @@ pub type Move =
   | write_remainder(Number)
   // Only habits make the rest.
   | skip_zero(Round)
+  | write_zero_and_ignore(Round)  // in place of looking further
   | bring_down_alone(place: Size, forgotten: Number)
   | drop_remainder(Number)
 
@@ -39,7 +40,9 @@ pub fn work(dividend: Number, divisor: Number, habit: Habit?) -> Work {
 
   multiples = times_table(divisor)
   forgets = habit == :forgets_leftovers or habit == :divides_each_digit
+  never_looks_further = habit == :divides_each_digit and divisor.digits.size == 1
   var moves = List<Move>(), quotient = List<Digit>(), left = Number([])
+  var has_begun = false  // Until something has been subtracted, no digit is brought down.
   for place in reverse 0..dividend.digits.size {
     // What's left is less than the divisor, which is why one digit of the quotient is always
     // enough.
@@ -48,7 +51,14 @@ pub fn work(dividend: Number, divisor: Number, habit: Habit?) -> Work {
       value(quotient) * divisor.value() + left.value() == value(dividend.digits[place..])
     }
 
-    has_begun = not quotient.is_empty()
+    invariant if not has_begun { value(quotient) == 0 }
+    invariant if never_looks_further and not has_begun and place > 0 { left.value() == 0 }
+    invariant if never_looks_further {
+      quotient.size == dividend.digits.size - place and every i in 0..quotient.size {
+        quotient[i] == dividend.digits[place + i] / divisor.digits[0]
+      }
+    }
+
     next = dividend.digits[place]
     proof number.write_on_the_right(left.digits, next)
     proof number.write_on_the_right(dividend.digits[place + 1..], next)
@@ -61,9 +71,19 @@ pub fn work(dividend: Number, divisor: Number, habit: Habit?) -> Work {
     }
 
     round = divide_once(place, part, multiples)
+    prove if never_looks_further {
+      part.value() == next and divisor.value() == divisor.digits[0]
+    }
+
+    prove if never_looks_further { round.times == next / divisor.digits[0] }
     left = round.left
-    if round.times == 0 and not has_begun and place > 0 {
+    is_too_small_to_begin = round.times == 0 and not has_begun and place > 0
+    if is_too_small_to_begin and not never_looks_further {
       moves.push(:look_further(round))
+    } else if is_too_small_to_begin and not left.is_zero() {
+      moves.push(:write_zero_and_ignore(round))
+      proof number.write_on_the_right(quotient, 0)
+      (quotient, left) = ([0] + quotient, Number([]))
     } else if round.times == 0 and has_begun and skips_zero_at(place, habit) {
       moves.push(:skip_zero(round))
     } else if habit == :writes_backwards {
@@ -75,7 +95,14 @@ pub fn work(dividend: Number, divisor: Number, habit: Habit?) -> Work {
       quotient = [round.times] + quotient
     }
 
-    if round.times > 0 { moves.append([:multiply(round), :subtract(round)]) }
+    if round.times > 0 {
+      moves.append([:multiply(round), :subtract(round)])
+      has_begun = true
+    }
+  }
+
+  prove if never_looks_further {
+    quotient == dividend.digits.map(digit => digit / divisor.digits[0])
   }
 
   if not left.is_zero() {
@@ -88,11 +115,8 @@ pub fn work(dividend: Number, divisor: Number, habit: Habit?) -> Work {
 
   // Some children write a 0 over each of the first digits that the divisor doesn't go into. In a
   // quotient that's written backwards, those zeros wouldn't be at the front.
-  front_zeros = if habit == :writes_backwards {
-    number.front_zeros(quotient)
-  } else {
-    moves.count(move => move is :look_further(_))
-  }
+  front_zeros = number.front_zeros(quotient)
+    + if habit == :writes_backwards { 0 } else { moves.count(move => move is :look_further(_)) }
 
   Work { moves, front_zeros, quotient: Number(quotient), remainder: left }
 }

@@ -65,6 +65,13 @@ pub fn lay_out(problem: Problem, moves: [Move]) -> Working {
         words: "{divisor} doesn't go into {round.part}, so write nothing on top.",
         reads: spots(divisor_marks) + part_spots(round, row),
       })
+      :write_zero_and_ignore(round) => steps.push(Step {
+        words: "{divisor} doesn't go into {round.part}. "
+          + "Write 0 on top, and ignore the {round.left} that's left.",
+        marks: [mark(quotient_row, round.place, "0")]
+          + digit_marks(round.left.digits, row, round.place, :crossed_out),
+        reads: spots(divisor_marks) + part_spots(round, row),
+      })
       :bring_down_alone(place, forgotten) => steps.push(Step {
         words: "Forget the {forgotten} that's left, and bring down the {dividend[place]} by itself.",
         marks: digit_marks(forgotten.digits, row, place + 1, :crossed_out)

@@ -54,6 +54,24 @@ test "each wrong move is put into words" {
     == "There's nothing more to bring down. The 2 that's left is ignored."
 }
 
+test "dividing each digit works along the dividend, until there's something to subtract" {
+  steps = steps_of("1017 / 2", :divides_each_digit)
+  expect picture(steps) == """
+        0 0 0 3
+      ┌────────
+    2 │ 1 0 1 7
+            − 6
+             ──
+              1
+    """
+  expect steps[1..5].map(step => step.words) == [
+    "2 doesn't go into 1. Write 0 on top, and ignore the 1 that's left.",
+    "2 doesn't go into 0. Write 0 on top.",
+    "2 doesn't go into 1. Write 0 on top, and ignore the 1 that's left.",
+    "2 goes 3 times into 7. Write 3 on top.",
+  ]
+}
+
 test "a quotient that's written backwards starts over the ones" {
   expect steps_of("516 / 4", :writes_backwards)[1].marks == [mark(quotient_row, 0, "1")]
 }
@@ -114,6 +132,18 @@ fn Follower.follow(edit self, words: Str) -> List<(Int, Int)> {
         == if times == 0 { [@divisor, part, 0] } else { [@divisor, times, part, times] }
       @page.write_number(0, if @habit == :writes_backwards { @on_top.size } else { @place }, times)
       @on_top.push(times)
+
+      // With nothing to subtract or bring down, the next digit is read where it stands.
+      if @row == 2 and part == 0 and @place > 0 { @place -= 1 }
+      divisor_squares + part_squares
+    }
+    "# doesn't go into #. write # on top, and ignore the # that's left." => {
+      expect numbers == [@divisor, part, 0, part] and 0 < part < @divisor < 10
+      expect @habit == :divides_each_digit and @row == 2
+      @page.write_number(0, @place, 0)
+      @on_top.push(0)
+      @page.cross_out(@row, @place)
+      @place -= 1
       divisor_squares + part_squares
     }
     "# doesn't go into #, so write nothing on top." => {
