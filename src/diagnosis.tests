@@ -43,6 +43,15 @@ test "dividing each digit by a longer divisor starts with enough digits" {
   expect habits_for("1575 / 12 = 100") == [:divides_each_digit]
 }
 
+test "a 0 that's left as 10 is written whole, if nothing is taken from it" {
+  line = each("503 - 7 = 4106", "5002 - 1304 = 37108", "1003 - 5 = 10108", "1003 - 5 = 010108")
+  expect habits_for(line) == [:zeros_to_tens]
+}
+
+test "if something is taken from the 10, both habits about borrowing from a 0 fit" {
+  expect habits_for("503 - 278 = 235") == [:zeros_to_tens, :stops_at_zero]
+}
+
 test "a right answer isn't explained, even by a habit that gives it" {
   expect findings_for(["58 - 32 = 26", "11 x 11 = 121", "84 / 4 = 21"]) == []
 }

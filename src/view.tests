@@ -111,6 +111,17 @@ test "dividing each digit parts at the 0 over a first digit that's too small" {
   expect has_row(last, "│ 8 8 ││ 0 3 3 │") and last.contains("gives 33.")
 }
 
+test "leaving a 0 as 10 parts at the borrow that leaves it, and then writes it whole" {
+  var screen = Screen {}
+  parted = screen.press("503-7=4106\r\r\r{end}")
+  expect parted.contains("Leaves 0s as 10s when borrowing across them: explains 1 of 1 problem")
+  expect parted.contains("Step 4 of 8. The workings part here.")
+  expect has_row(parted, "│ 4 9 13 ││ 4 10 13 │")
+
+  last = screen.press("c{end}")
+  expect has_row(last, "│ 4 9 6 ││ 4 1 0 6 │") and last.contains("That gives 4106.")
+}
+
 test "Tab goes through the habits that fit, and then the right way alone" {
   var screen = Screen {}
   expect screen.press("70-19=69\r\r\r").contains("Takes the smaller digit from the larger")
