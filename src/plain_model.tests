@@ -55,7 +55,7 @@ pub fn digit(n: i128, place: Int) -> Int { Int(n / worth(place) % 10) }
 pub fn difference(top: Int, bottom: Int, habit: Habit?) -> i128? {
   require top >= bottom
 
-  var total: i128 = 0, debt = 0
+  var answer = "", debt = 0
   for place in 0..length(top) {
     (above, unpaid) = pay(digit(top, place), debt, digit(top, place + 1), habit)
     below = digit(bottom, place)
@@ -72,12 +72,11 @@ pub fn difference(top: Int, bottom: Int, habit: Habit?) -> i128? {
       }
     }
 
-    if written > 9 { return none }
-    total += written * worth(place)
+    answer = "{written}{answer}"  // Even a 10 is written whole.
     debt = unpaid + borrowed
   }
 
-  if debt == 0 { total } else { none }
+  if debt == 0 { i128(int_of(answer)) } else { none }
 }
 
 // What a top digit becomes when a debt reaches it, and how much of the debt goes on to the next.

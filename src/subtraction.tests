@@ -89,6 +89,13 @@ test "each method gives the plain model's difference, for any four digits from 0
   }
 }
 
+test "a habit only gets stuck if it can use up the columns that could lend" (seed: u64) {
+  for (a, b) in drawn_pairs(seed, 20) {
+    stuck = Habit.all.filter(habit => answer(max(a, b), min(a, b), habit) is none)
+    expect (a, b, stuck.filter(habit => habit != :jumps_over_zeros)) == (a, b, [])
+  }
+}
+
 // NOTES.md asks whether these are two habits.
 test "wherever leaving 0s as 10s gives an answer, stopping at a 0 gives it too" (seed: u64) {
   for (a, b) in drawn_pairs(seed, 50) {
