@@ -1,8 +1,7 @@
 # Notes
 
 ## Open questions about the spec
-- Should "Leaves 0s as 10s when borrowing across them" write a 10 whole? It gets stuck if there's a
-  0 or nothing below such a 10, so 503 − 7 = 4106 fits no habit.
+There are none.
 
 ## Rules that must always hold
 1. The right working ends in the exact answer, including any remainder, however long the numbers are.
@@ -14,11 +13,14 @@
 5. Side by side, the workings stop at the first step where they write something different: no
    sooner, and no later.
 6. The digits on the paper are the ones that were worked out, each in its own column. So are the
-   small carries and borrows, and a step's words are true of the paper, but for the habit's mistake.
+   small carries and borrows, and a step's words are true of the paper. The only exception is the
+   habit's own mistake, as when a result that's written whole moves the later ones over.
 7. No habit is suggested twice.
 8. A replay shows the workings of the problem that I chose and the habit that it names, and only the
    steps so far. Nothing but the key c takes it past the parting.
 9. Adding, changing or deleting a problem leaves the others as they were.
+10. The digits on a habit's paper read as the answer that it's said to give, and none is written over
+    another.
 
 ## Other rules
 - Only whole numbers are taken. Commas are allowed between groups of three digits.
@@ -38,6 +40,9 @@
 - A subtraction that would go below 0, a division by 0, a line with no answer, and a remainder on
   anything but a division are refused with a reason, and the line stays to be corrected.
 - Subtraction borrows from the top number, handing a ten down across zeros a column at a time.
+- When a column's result is 10, "Leaves 0s as 10s when borrowing across them" writes it whole, and
+  the results further left move over. The answer is all the digits as they then read, so 503 − 7
+  gives 4106.
 - In a multiplication the second number goes below, and each of its digits gets a row, even a 0.
 - In a division, a 0 in the quotient is followed by the next digit, with no subtraction of 0.
 - With a one-digit divisor, "Divides each digit, ignoring all that's left" divides each digit of the

@@ -52,6 +52,11 @@ test "if something is taken from the 10, both habits about borrowing from a 0 fi
   expect habits_for("503 - 278 = 235") == [:zeros_to_tens, :stops_at_zero]
 }
 
+test "a 10 with only zeros in front of it reads the same as a 1 that never lent" {
+  expect habits_for("100 - 1 = 109").has(each(:zeros_to_tens, :stops_at_zero))
+  expect habits_for("100 - 1 = 0109") == [:zeros_to_tens]
+}
+
 test "a right answer isn't explained, even by a habit that gives it" {
   expect findings_for(["58 - 32 = 26", "11 x 11 = 121", "84 / 4 = 21"]) == []
 }

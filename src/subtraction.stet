@@ -16,6 +16,7 @@ pub type Move =
   | rewrite_for_free(Rewrite)
   | take_upside_down(Column, Digit)
   | give_up(Column)
+  | write_ten(Column)  // Nothing is taken from a 10, which is written whole.
 
 // `front_zeros` is how many zeros are written in front of the difference.
 pub data Work { moves: List<Move>, front_zeros: Size, difference: Number }
@@ -35,7 +36,7 @@ pub fn work(top: Number, bottom: Number, habit: Habit?) -> Work? {
   proof number.nothing_further_left(top.digits, width)
 
   for place in 0..width {
-    invariant tops.size == width and digits.size == place
+    invariant tops.size == width and if habit is none { digits.size == place }
     invariant if habit is none {
       every i in place..width { 0 <= tops[i] <= 9 }
     }
@@ -71,7 +72,13 @@ pub fn work(top: Number, bottom: Number, habit: Habit?) -> Work? {
       column.top = tops[place]
     }
 
-    digit = try Digit.of(column.top - column.bottom)
+    if column.top - column.bottom == 10 {
+      moves.push(:write_ten(column))
+      digits.append([0, 1])
+      continue
+    }
+
+    digit = Digit(column.top - column.bottom)
     moves.push(:take_away(column, digit))
     proof number.write_on_the_left(digits, digit)
     digits.push(digit)
@@ -99,14 +106,13 @@ fn borrow(edit tops: List<Int>, place: Size, habit: Habit?, edit moves: List<Mov
   proved require place < tops.size and every i in place..tops.size { 0 <= tops[i] <= 10 }
   claim tops.size == (old tops).size
   claim 0 <= tops[place] <= 20 and every i in place + 1..tops.size { 0 <= tops[i] <= 10 }
+  claim if result { tops[place] == (old tops)[place] + 10 }
   claim if habit is none and not result {
     tops == old tops and every i in place + 1..tops.size { tops[i] == 0 }
   }
 
   claim if habit is none and result {
-    value(tops) == value(old tops)
-      and tops[place] == (old tops)[place] + 10
-      and every i in 0..place { tops[i] == (old tops)[i] }
+    value(tops) == value(old tops) and every i in 0..place { tops[i] == (old tops)[i] }
   }
 
   claim if habit is none and (every i in place..tops.size { 0 <= (old tops)[i] <= 9 }) {

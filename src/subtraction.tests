@@ -41,7 +41,7 @@ test "each habit about zeros has its own answers" {
     (Habit.zero_minus_n_is_n, "185 295 5997 478 4156"),
     (:zero_minus_n_is_zero, "185 295 5997 400 4150"),
     (:zeros_to_nines, "285 395 6997 422 5144"),
-    (:zeros_to_tens, "195 stuck stuck 332 4244"),
+    (:zeros_to_tens, "195 2105 510107 332 4244"),
     (:jumps_over_zeros, "95 205 5007 232 3244"),
     (:stops_at_zero, "195 305 6007 332 4244"),
   )
@@ -68,7 +68,6 @@ test "no habit matters if nothing has to be borrowed" {
 
 test "a habit can get stuck" {
   expect answer(1000, 999, :jumps_over_zeros) is none  // The 1 can lend only once.
-  expect answer(503, 7, :zeros_to_tens) is none        // 10 - 0 isn't a digit.
 }
 
 fn check_against_model(top: Int, bottom: Int, habits: [Habit?]) {
@@ -96,10 +95,12 @@ test "a habit only gets stuck if it can use up the columns that could lend" (see
   }
 }
 
-// NOTES.md asks whether these are two habits.
-test "wherever leaving 0s as 10s gives an answer, stopping at a 0 gives it too" (seed: u64) {
+test "unless a 10 is written whole, leaving 0s as 10s and stopping at a 0 agree" (seed: u64) {
   for (a, b) in drawn_pairs(seed, 50) {
-    given = answer(max(a, b), min(a, b), :zeros_to_tens) else continue
-    expect answer(max(a, b), min(a, b), :stops_at_zero) == given
+    (top, bottom) = (max(a, b), min(a, b))
+    done = work(number_of(top), number_of(bottom), :zeros_to_tens) else panic("it got stuck")
+    if done.moves.any(move => move is :write_ten(_)) { continue }
+
+    expect answer(top, bottom, :stops_at_zero) == "{done.difference}"
   }
 }

@@ -57,6 +57,18 @@ test "leaving 0s as 10s and stopping at a 0 can give one answer, but by differen
     """
 }
 
+test "a 10 is written whole, and the results to its left move over" {
+  steps = steps_of("5002 - 1304", :zeros_to_tens)
+  expect picture(steps) == """
+         4 10 10 12
+         5  0  0  2
+      −  1  3  0  4
+    ───────────────
+      3  7  1  0  8
+    """
+  expect steps[6].words == "Tens: 10 − 0 = 10. Write it whole."
+}
+
 test "columns past the millions are numbered" {
   expect steps_of("10000000 - 1", none)[2].words
     == "Borrow from column 8: 1 becomes 0, and 0 becomes 10 in the millions."
@@ -75,9 +87,9 @@ fn Follower.rewrite(edit self, column: Int, was: Int, now: Int) {
   @page.write(0, column - 1, "{now}", :note)
 }
 
-fn Follower.answer(edit self, column: Int, digit: Int) {
-  expect column == @place + 1 and digit <= 9
-  @page.write_number(4, @place, digit)
+fn Follower.answer(edit self, column: Int, result: Int) {
+  expect column == @place + 1
+  @page.write_number(4, if @habit == :zeros_to_tens { @page.row_length(4) } else { @place }, result)
   @place += 1
 }
 
@@ -92,11 +104,15 @@ fn Follower.follow(edit self, step: Step) {
     ("column #: # is too small to take # from.", _) =>
       expect numbers == [@place + 1, above, below] and above < below
     ("column #: # − # = #.", [column, a, b, digit]) => {
-      expect (a, b, digit) == (above, below, above - below)
+      expect (a, b, digit) == (above, below, above - below) and digit <= 9
       @answer(column, digit)
     }
+    ("column #: # − # = #. write it whole.", [column, a, b, 10]) => {
+      expect (a, b, 10) == (above, below, above - below) and @habit == :zeros_to_tens
+      @answer(column, 10)
+    }
     ("column #: turn it around instead, # − # = #.", [column, a, b, digit]) => {
-      expect (a, b, digit) == (below, above, below - above)
+      expect (a, b, digit) == (below, above, below - above) and digit <= 9
       expect @habit is :smaller_from_larger | :zero_minus_n_is_n
       @answer(column, digit)
     }
