@@ -51,9 +51,14 @@ For numbers of any length, as long as memory lasts:
 - The right method always finishes, with the exact difference, product, or quotient and remainder.
   No method, right or wrong, can crash or run forever.
 - An answer is marked right exactly when it is right.
-- A habit explains a problem only if the child's answer is wrong and the habit's method gives the
-  same number and remainder. It always does then, unless the child wrote a 0 at the front or "r 0".
-  Which habits those zeros fit is only tested.
+- A habit explains a problem exactly when the child's answer is wrong, the habit's method gives the
+  same number and remainder, and any extra zeros that the child wrote suit it:
+  - Zeros at the front suit it if the answer has no more digits than the method writes. A quotient
+    that isn't written backwards may also have a 0 for each first digit that the method passes over.
+  - "r 0" suits it unless the method leaves off a remainder that isn't 0. Only "Leaves off the
+    remainder" and "Divides each digit" ever do.
+- With a one-digit divisor, "Divides each digit" gives each digit of the dividend divided alone, and
+  no remainder.
 - The habits that are suggested are exactly those that explain at least one problem, and each one's
   count is the number that it explains.
 - No habit is suggested twice. Those that explain more come first, and in a tie, those that would
@@ -69,7 +74,8 @@ For numbers of any length, as long as memory lasts:
 - Each side's paper is drawn from all of its steps so far, and from no later one.
 
 ## Where the proofs stop
-- They take each habit's method as it's written, and don't say that it does what its title says.
+- Apart from that one case of dividing each digit, they take each habit's method as it's written, and
+  don't say that it does what its title says.
 - They say which workings a replay has, but not what marks and words are in those. Nor do they rule
   out a crash in laying a working out or drawing it. That's the assumption that `stet prove` lists:
   that `working.of` returns.
@@ -85,12 +91,14 @@ The drawn problems mostly have up to eight digits, and are rich in 0s and 1s.
 - The paper and the words, for the right method and every habit. On drawn problems, a test follows
   each step's words on a page of its own, checks each number that's said, and compares every square,
   including the small carries and borrows. A wrong answer's paper has to part from the right one's.
+  Each paper has to read as its method's answer, with no digit written over another.
 - That the list shows the proved results. Its marks, counts, problem numbers and order of habits are
   compared with a plain list's, after each of a drawn run of adds, edits and deletes.
 - That a replay shows them. Its titles, step number, papers and words are compared with a model's,
   after drawn keys and waits, and each habit is played as far as its parting. These and the list's
   comparisons use a screen that's large enough for everything.
-- Which habits fit an answer with a 0 at the front or "r 0". That's compared with each habit's paper.
+- That a habit's paper shows the zeros at the front, and the remainder that's left off, which the
+  proof finds in its method.
 - Scrolling, on drawn windows, and that it keeps each step in sight where there's room. Small screens
   and highlights have only a few examples.
 - Reading a typed line, and printing numbers.

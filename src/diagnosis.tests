@@ -57,6 +57,11 @@ test "a 10 with only zeros in front of it reads the same as a 1 that never lent"
   expect habits_for("100 - 1 = 0109") == [:zeros_to_tens]
 }
 
+test "a 0 at the front picks out the habit that writes it" {
+  expect habits_for("512 - 508 = 016") == [:smaller_from_larger]
+  expect habits_for("512 - 508 = 0016") == []
+}
+
 test "a right answer isn't explained, even by a habit that gives it" {
   expect findings_for(["58 - 32 = 26", "11 x 11 = 121", "84 / 4 = 21"]) == []
 }

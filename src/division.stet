@@ -24,6 +24,13 @@ pub type Move =
 // `front_zeros` is how many zeros may be written in front of the quotient.
 pub data Work { moves: List<Move>, front_zeros: Size, quotient: Number, remainder: Number }
 
+// How many digits these moves write on top. Unless that's done backwards, a child may also put a 0
+// over each first digit that the divisor doesn't go into.
+pub spec fn answer_width(moves: [Move], habit: Habit?) -> Int {
+  moves.count(move => move is :divide(_, _) | :write_zero_and_ignore(_))
+    + if habit == :writes_backwards { 0 } else { moves.count(move => move is :look_further(_)) }
+}
+
 pub fn work(dividend: Number, divisor: Number, habit: Habit?) -> Work {
   require not divisor.is_zero()
   claim terminates
@@ -36,6 +43,15 @@ pub fn work(dividend: Number, divisor: Number, habit: Habit?) -> Work {
   claim if habit == :divides_each_digit and divisor.digits is [only] {
     result.remainder.is_zero()
       and result.quotient.value() == value(dividend.digits.map(digit => digit / only))
+  }
+
+  claim result.front_zeros + result.quotient.digits.size == answer_width(result.moves, habit)
+  claim every move in result.moves {
+    if move is :drop_remainder(dropped) {
+      habit is :drops_remainder | :divides_each_digit
+        and not dropped.is_zero()
+        and result.remainder.is_zero()
+    }
   }
 
   multiples = times_table(divisor)
@@ -51,6 +67,10 @@ pub fn work(dividend: Number, divisor: Number, habit: Habit?) -> Work {
       value(quotient) * divisor.value() + left.value() == value(dividend.digits[place..])
     }
 
+    invariant quotient.size
+      == moves.count(move => move is :divide(_, _) | :write_zero_and_ignore(_))
+    invariant if has_begun or place == 0 { quotient.size >= 1 }
+    invariant every move in moves { move is not :drop_remainder(_) }
     invariant if not has_begun { value(quotient) == 0 }
     invariant if never_looks_further and not has_begun and place > 0 { left.value() == 0 }
     invariant if never_looks_further {

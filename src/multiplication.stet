@@ -23,15 +23,26 @@ pub data Work { moves: List<Move>, front_zeros: Size, product: Number }
 // A row's digits, with the zeros that hold it in place.
 type Row = List<Digit>
 
+// How many digits these moves write in their last row, which is the answer.
+pub spec fn answer_width(moves: [Move]) -> Int {
+  match moves.last() {
+    some(:multiply(product)) => product.written.place + product.written.digits.size
+    some(:add(sum)) => sum.written.place + sum.written.digits.size
+    else => 0
+  }
+}
+
 pub fn work(top: Number, bottom: Number, habit: Habit?) -> Work {
   claim terminates
   claim never panics
   claim if habit is none { result.product.value() == top.value() * bottom.value() }
+  claim result.front_zeros + result.product.digits.size == answer_width(result.moves)
 
   has_one_row = habit == :column_by_column or habit == :ones_digit_only
   row_count = if has_one_row { 1 } else { bottom.digits.size }
   var moves = List<Move>(), rows = List<Row>()
   for row in 0..row_count {
+    invariant rows.size == row and if row > 0 { 1 <= rows[row - 1].size == answer_width(moves) }
     invariant if habit is none {
       rows.sum(each => value(each)) == top.value() * value_below(bottom.digits, row)
     }
@@ -51,6 +62,7 @@ fn multiply_row(
   edit moves: List<Move>,
 ) -> Row {
   require row < bottom.digits.size
+  claim 1 <= result.size == answer_width(moves)
   claim if habit is none {
     value(result) == top.value() * bottom.digits[row] * unit(row)
   }
@@ -64,6 +76,7 @@ fn multiply_row(
   for place in 0..width {
     invariant if habit is none and place < width { digits.size == row + place }
     invariant if place == width { carry == 0 }
+    invariant if place > 0 { 1 <= digits.size == answer_width(moves) }
     invariant if habit is none {
       value(digits) + carry * unit(row + place)
         == value_below(top.digits, place) * bottom.digits[row] * unit(row)
@@ -102,12 +115,14 @@ fn column_product(top: Digit, by: Digit, carry: Size, habit: Habit?) -> Size {
 
 fn add_rows(rows: [Row], habit: Habit?, edit moves: List<Move>) -> List<Digit> {
   claim if habit is none { value(result) == rows.sum(row => value(row)) }
+  claim if rows.any(row => row.size >= 1) { 1 <= result.size == answer_width(moves) }
 
   width = rows.map(row => row.size).max() else 0
   moves.push(:start_adding(width))
   var digits = List<Digit>(), carry: Size = 0
   for place in 0..width {
     invariant if place < width { digits.size == place } else { carry == 0 }
+    invariant if place > 0 { 1 <= digits.size == answer_width(moves) }
     invariant if habit is none {
       value(digits) + carry * unit(place) == rows.sum(row => value_below(row, place))
     }
@@ -132,6 +147,7 @@ fn add_rows(rows: [Row], habit: Habit?, edit moves: List<Move>) -> List<Digit> {
 
 fn write(edit digits: List<Digit>, total: Size, digit: Digit, carry: Size) -> Written {
   claim result.carry == carry and digits.size == (old digits).size + 1
+  claim result.place + result.digits.size == digits.size
   claim value(digits) == value(old digits) + digit * unit((old digits).size)
 
   digits.push(digit)
@@ -141,6 +157,7 @@ fn write(edit digits: List<Digit>, total: Size, digit: Digit, carry: Size) -> Wr
 // The last column has nowhere to carry to, so all of its total is written.
 fn write_whole(edit digits: List<Digit>, total: Size) -> Written {
   claim result.carry == 0
+  claim result.place + result.digits.size == digits.size >= 1
   claim value(digits) == value(old digits) + total * unit((old digits).size)
 
   place = digits.size

@@ -30,6 +30,7 @@ pub spec fn Number.value(self) -> Int { value(@digits) }
 // Drops the zeros at the front. No digits at all make 0.
 pub fn Number.new(take digits: List<Digit>) -> Number {
   claim result.value() == value(old digits)
+  claim result.digits.size == max((old digits).size, 1) - front_zeros(old digits)
 
   while digits.size > 1 and digits[digits.size - 1] == 0 { _ = digits.pop() }
 

@@ -95,6 +95,10 @@ pub fn Problem.answer(self, habit: Habit?) -> Answer? { (try @work(habit)).answe
 pub fn Problem.reproduces(self, habit: Habit, written: WrittenAnswer) -> Bool {
   claim if result { @answer(habit) == written.answer() }
   claim if written.is_plain() and @answer(habit) == written.answer() { result }
+  claim result
+    == (@work(habit) is some(done)
+      and done.answer() == written.answer()
+      and could_read_as(done, habit, written))
 
   done = @work(habit) else return false
   answer = written.answer()
@@ -102,6 +106,18 @@ pub fn Problem.reproduces(self, habit: Habit, written: WrittenAnswer) -> Bool {
   done.answer() == answer
     and number.front_zeros(written.digits) <= done.front_zeros()
     and not (has_r_0 and done is :division(divided) and divided.leaves_off_remainder())
+}
+
+// The habit's moves write as many digits as the child did, or more. And if the child wrote a
+// remainder, even 0, they don't leave one off.
+spec fn could_read_as(work: Work, habit: Habit, written: WrittenAnswer) -> Bool {
+  match work {
+    :subtraction(done) => written.digits.size <= subtraction.answer_width(done.moves)
+    :multiplication(done) => written.digits.size <= multiplication.answer_width(done.moves)
+    :division(done) => written.digits.size <= division.answer_width(done.moves, habit)
+      and (written.remainder.is_empty()
+        or every move in done.moves { move is not :drop_remainder(_) })
+  }
 }
 
 fn Work.front_zeros(self) -> Size {

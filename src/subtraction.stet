@@ -21,6 +21,15 @@ pub type Move =
 // `front_zeros` is how many zeros are written in front of the difference.
 pub data Work { moves: List<Move>, front_zeros: Size, difference: Number }
 
+// How many digits these moves write below the line.
+pub spec fn answer_width(moves: [Move]) -> Int {
+  moves.sum(move => match move {
+    :take_away(_, _) | :take_upside_down(_, _) | :give_up(_) => 1
+    :write_ten(_) => 2
+    :too_small(_) | :borrow(_, _) | :rewrite_for_free(_) => 0
+  })
+}
+
 // Returns none if the method gets stuck, as when there's nothing left to borrow from.
 pub fn work(top: Number, bottom: Number, habit: Habit?) -> Work? {
   claim terminates
@@ -30,12 +39,17 @@ pub fn work(top: Number, bottom: Number, habit: Habit?) -> Work? {
     done.difference.value() == top.value() - bottom.value()
   }
 
+  claim if result is some(done) {
+    done.front_zeros + done.difference.digits.size == answer_width(done.moves)
+  }
+
   width = max(top.digits.size, bottom.digits.size)
   var tops: List<Int> = List.filled_by(width, place => Int(digit_at(top.digits, place)))
   var moves = List<Move>(), digits = List<Digit>()
   proof number.nothing_further_left(top.digits, width)
 
   for place in 0..width {
+    invariant place <= digits.size == answer_width(moves)
     invariant tops.size == width and if habit is none { digits.size == place }
     invariant if habit is none {
       every i in place..width { 0 <= tops[i] <= 9 }
@@ -105,6 +119,7 @@ fn instead_of_borrowing(column: Column, habit: Habit?) -> (Move, Digit)? {
 fn borrow(edit tops: List<Int>, place: Size, habit: Habit?, edit moves: List<Move>) -> Bool {
   proved require place < tops.size and every i in place..tops.size { 0 <= tops[i] <= 10 }
   claim tops.size == (old tops).size
+  claim answer_width(moves) == answer_width(old moves)
   claim 0 <= tops[place] <= 20 and every i in place + 1..tops.size { 0 <= tops[i] <= 10 }
   claim if result { tops[place] == (old tops)[place] + 10 }
   claim if habit is none and not result {
