@@ -50,6 +50,20 @@ fn main() {
     wait_for(terminal, edit screen, "Child wrote")
   }
 
+  // A habit's answer may be twice as long as the problem, or begin with any number of zeros.
+  for (line, parting, last, words) in [
+    ("1{"0".repeat(300)}3 - 5 = {"10".repeat(300)}8", 4, 606, "gives 101010"),
+    ("{"1".repeat(300)}6 / 2 = {"0".repeat(300)}3", 2, 1202, "gives 3."),
+  ] {
+    terminal.add("\x1b[200~{line}\x1b[201~\r\r\r\x1b[F".bytes)
+    wait_for(terminal, edit screen, "Step {parting} of {last}. The workings part here.")
+    terminal.add("c\x1b[F".bytes)
+    wait_for(terminal, edit screen, "Step {last} of {last}. They parted at step {parting}.")
+    wait_for(terminal, edit screen, words)
+    terminal.add("\x1b".bytes)
+    wait_for(terminal, edit screen, "Child wrote")
+  }
+
   terminal.add("q".bytes)
 
   // Read to the end, since it can't end while the terminal's buffer is full.
