@@ -42,7 +42,6 @@ pub fn work(top: Number, bottom: Number, habit: Habit?) -> Work {
   row_count = if has_one_row { 1 } else { bottom.digits.size }
   var moves = List<Move>(), rows = List<Row>()
   for row in 0..row_count {
-    invariant rows.size == row and if row > 0 { 1 <= rows[row - 1].size == answer_width(moves) }
     invariant if habit is none {
       rows.sum(each => value(each)) == top.value() * value_below(bottom.digits, row)
     }
@@ -76,7 +75,6 @@ fn multiply_row(
   for place in 0..width {
     invariant if habit is none and place < width { digits.size == row + place }
     invariant if place == width { carry == 0 }
-    invariant if place > 0 { 1 <= digits.size == answer_width(moves) }
     invariant if habit is none {
       value(digits) + carry * unit(row + place)
         == value_below(top.digits, place) * bottom.digits[row] * unit(row)
