@@ -1,7 +1,12 @@
 # Notes
 
 ## Open questions about the spec
-There are none.
+1. Can "Borrows without reducing the next column" borrow in the leftmost column? Alone it never has
+   to, but "Jumps over 0s to borrow" can leave that column too small. For now it does, since it never
+   needs a lender, so that pair gives 3000 − 2099 = 9011 and isn't stuck.
+2. Does "Leaves 0s out of the quotient" leave out the first 0s that "Divides each digit" writes? For
+   now it doesn't, since alone it only leaves out a 0 that follows another digit. So that pair's
+   paper for 1416 ÷ 2 reads 0 2 3, and both 23 and 023 fit it.
 
 ## Rules that must always hold
 1. The right working ends in the exact answer, including any remainder, however long the numbers are.
@@ -21,6 +26,10 @@ There are none.
 9. Adding, changing or deleting a problem leaves the others as they were.
 10. The digits on a habit's paper read as the answer that it's said to give, and none is written over
     another.
+11. A pair of habits is suggested exactly when it gives a wrong answer in the list that no single
+    habit gives, and it's never suggested twice.
+12. Rules 3 to 6, 8 and 10, about a habit's blame, count, paper and parting, hold for a pair too.
+13. Pairs never hide or change a single habit that would have been suggested.
 
 ## Other rules
 - Only whole numbers are taken. Commas are allowed between groups of three digits.
@@ -50,13 +59,36 @@ There are none.
   a 0 over it, and is crossed out in the same step, so 176 ÷ 2 gives 033. No digit is brought down
   until something has been subtracted. With a longer divisor, the habit starts with as many digits
   as the right method does.
-- One habit is tried at a time, and it's followed wherever it applies. If it gets stuck, as when no
-  column is left to borrow from, it gives no answer and explains nothing.
+- Habits are tried alone and in pairs, and each is followed wherever it applies. A habit or a pair
+  that gets stuck, as when no column is left to borrow from, gives no answer and explains nothing.
+- A pair is two different habits of one operation that aren't rivals. Rivals are any two of a group:
+  - taking the smaller digit from the larger, and writing 0 instead of borrowing;
+  - the two about a 0 on top;
+  - the four about borrowing from a 0 or across 0s;
+  - forgetting the carry, adding it first, writing each product whole, and writing the tens;
+  - multiplying column by column, and by the ones digit only.
+- In a column that's too small, a habit about a 0 on top goes first, and then one that avoids
+  borrowing. Only if neither applies is there a borrow. If the next column then holds a 0, a habit
+  about borrowing from or across 0s goes before borrowing without reducing.
+- If the carry is added first, the habit about multiplying by 0 looks at the two numbers that are
+  then multiplied.
+- A quotient that's written from right to left has just the digits that the other habit would write,
+  even a first 0. The subtractions and products inside a division are always done rightly.
+- A pair explains an answer by the same rules as a habit, including those for a 0 at the front and
+  "r 0". Once it's suggested, its count takes in every problem that it explains, even those that a
+  single habit explains too.
+- A problem's mark counts the single habits that fit. Only if there are none does it count pairs, as
+  in "✗ 2 pairs fit".
+- A pair's titles are in the order of src/habit.stet, each on a row of its own, with + before the
+  second. At 80 by 24 both and the count can be read whole, in the list and in a replay.
+- A replay offers the suggested habits and pairs that explain its problem, in the list's order. A
+  pair's side is titled "With both habits", and has one paper on which both act.
 - Only wrong answers are explained, even if a habit gives a right one too.
 - "Explains 3 of 8 problems" counts every problem in the list, right or wrong, of any operation.
-- Habits that explain more come first. In a tie, so do those that would have spoiled fewer of the
-  child's right answers. The list names those answers. Any that still tie keep the order of
-  src/habit.stet.
+- Habits and pairs that explain more come first. In a tie, so do those that would have spoiled fewer
+  of the child's right answers. The list names those answers. In a tie after that, single habits
+  come before pairs, and keep the order of src/habit.stet. Pairs go by their first habit, and then
+  by their second.
 - For the two habits about a 0 on top, a 1 that has lent counts as a 0.
 - "Leaves 0s as 10s when borrowing across them" and "Borrows from a 0 and changes nothing" are two
   habits. They often give the same answer, but write different borrows, which a parent can compare
