@@ -18,14 +18,14 @@ pub type Entry {
 pub fn Entry.new(problem: Problem, written: WrittenAnswer) -> Entry {
   claim result.problem == problem and result.written == written
 
-  right = problem.answer(none) else panic("the right method never gets stuck")
+  right = problem.answer(:right) else panic("the right method never gets stuck")
   agreeing = Habit.all.filter(habit => agrees(problem, habit, written, right))
   Entry { problem, written, right, agreeing }
 }
 
 fn agrees(problem: Problem, habit: Habit, written: WrittenAnswer, right: Answer) -> Bool {
-  if written.answer() == right { return problem.answer(habit) == right }
-  problem.reproduces(habit, written)
+  if written.answer() == right { return problem.answer(:single(habit)) == right }
+  problem.reproduces(:single(habit), written)
 }
 
 pub fn Entry.is_right(self) -> Bool {
@@ -37,8 +37,8 @@ pub fn Entry.is_right(self) -> Bool {
 
 pub fn Entry.is_explained_by(self, habit: Habit) -> Bool {
   claim result
-    == (not is_exact(@problem, @written.answer()) and @problem.reproduces(habit, @written))
-  claim if result { @problem.answer(habit) == @written.answer() }
+    == (not is_exact(@problem, @written.answer()) and @problem.reproduces(:single(habit), @written))
+  claim if result { @problem.answer(:single(habit)) == @written.answer() }
 
   not @is_right() and @agreeing.has(habit)
 }
@@ -46,7 +46,8 @@ pub fn Entry.is_explained_by(self, habit: Habit) -> Bool {
 // A right answer that the habit would have spoiled is a reason to doubt the habit.
 pub fn Entry.speaks_against(self, habit: Habit) -> Bool {
   claim result
-    == (is_exact(@problem, @written.answer()) and @problem.answer(habit) != @written.answer())
+    == (is_exact(@problem, @written.answer())
+      and @problem.answer(:single(habit)) != @written.answer())
 
   @is_right() and not @agreeing.has(habit)
 }

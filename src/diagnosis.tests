@@ -89,7 +89,7 @@ test "no problems give no findings" { expect findings([]) == [] }
 // The most digits that an answer could have, going by the habit's paper: those that it writes, even
 // if they're then crossed out, and a 0 over each digit of a dividend that comes before those.
 fn room_on_paper(problem: Problem, habit: Habit) -> Int {
-  done = working.of(problem, habit) else panic("it got stuck")
+  done = working.of(problem, :single(habit)) else panic("it got stuck")
   places = done.steps
     .flat_map(step => step.marks.map(mark => mark.spot))
     .filter(spot => spot.row == done.answer_row and spot.place >= 0)
@@ -113,7 +113,7 @@ test "an answer is kept as written, and fits a habit only if its paper could rea
       }
 
       if question.operator == :divided_by and given == whole {
-        steps = (working.of(problem, habit) else panic("it got stuck")).steps
+        steps = (working.of(problem, :single(habit)) else panic("it got stuck")).steps
         is_nothing_left = not steps.any(step => step.words.contains("is ignored"))
         entry = entry_of("{question} = {given} r 0")
         expect entry.is_explained_by(habit) == is_nothing_left
@@ -130,7 +130,7 @@ test "extra zeros don't make a right answer wrong, or change what it speaks agai
     entry = entry_of("{question} = 000{right}{ending}")
     expect entry.is_right()
     for habit in Habit.all {
-      expect entry.speaks_against(habit) == (question.answer(habit) != right)
+      expect entry.speaks_against(habit) == (question.answer(:single(habit)) != right)
     }
   }
 }

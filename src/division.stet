@@ -1,5 +1,5 @@
 // Long division: divide, multiply, subtract and bring down, from the leftmost digit to the ones.
-import ./habit { Habit }
+import ./method { Method }
 import ./multiplication
 import ./number { Digit, Number, value }
 import ./subtraction
@@ -26,44 +26,44 @@ pub data Work { moves: List<Move>, front_zeros: Size, quotient: Number, remainde
 
 // How many digits these moves write on top. Unless that's done backwards, a child may also put a 0
 // over each first digit that the divisor doesn't go into.
-pub spec fn answer_width(moves: [Move], habit: Habit?) -> Int {
+pub spec fn answer_width(moves: [Move], method: Method) -> Int {
   moves.count(move => move is :divide(_, _) | :write_zero_and_ignore(_))
-    + if habit == :writes_backwards { 0 } else { moves.count(move => move is :look_further(_)) }
+    + if method.has(:writes_backwards) { 0 } else { moves.count(move => move is :look_further(_)) }
 }
 
-pub fn work(dividend: Number, divisor: Number, habit: Habit?) -> Work {
+pub fn work(dividend: Number, divisor: Number, method: Method) -> Work {
   require not divisor.is_zero()
   claim terminates
   claim never panics
-  claim if habit is none {
+  claim if method is :right {
     result.quotient.value() * divisor.value() + result.remainder.value() == dividend.value()
       and 0 <= result.remainder.value() < divisor.value()
   }
 
-  claim if habit == :divides_each_digit and divisor.digits is [only] {
+  claim if method.has(:divides_each_digit) and divisor.digits is [only] {
     result.remainder.is_zero()
       and result.quotient.value() == value(dividend.digits.map(digit => digit / only))
   }
 
-  claim result.front_zeros + result.quotient.digits.size == answer_width(result.moves, habit)
+  claim result.front_zeros + result.quotient.digits.size == answer_width(result.moves, method)
   claim every move in result.moves {
     if move is :drop_remainder(dropped) {
-      habit is :drops_remainder | :divides_each_digit
+      (method.has(:drops_remainder) or method.has(:divides_each_digit))
         and not dropped.is_zero()
         and result.remainder.is_zero()
     }
   }
 
   multiples = times_table(divisor)
-  forgets = habit == :forgets_leftovers or habit == :divides_each_digit
-  never_looks_further = habit == :divides_each_digit and divisor.digits.size == 1
+  forgets = method.has(:forgets_leftovers) or method.has(:divides_each_digit)
+  never_looks_further = method.has(:divides_each_digit) and divisor.digits.size == 1
   var moves = List<Move>(), quotient = List<Digit>(), left = Number([])
   var has_begun = false  // Until something has been subtracted, no digit is brought down.
   for place in reverse 0..dividend.digits.size {
     // What's left is less than the divisor, which is why one digit of the quotient is always
     // enough.
     invariant 0 <= left.value() < divisor.value()
-    invariant if habit is none {
+    invariant if method is :right {
       value(quotient) * divisor.value() + left.value() == value(dividend.digits[place..])
     }
 
@@ -104,9 +104,9 @@ pub fn work(dividend: Number, divisor: Number, habit: Habit?) -> Work {
       moves.push(:write_zero_and_ignore(round))
       proof number.write_on_the_right(quotient, 0)
       (quotient, left) = ([0] + quotient, Number([]))
-    } else if round.times == 0 and has_begun and skips_zero_at(place, habit) {
+    } else if round.times == 0 and has_begun and skips_zero_at(place, method) {
       moves.push(:skip_zero(round))
-    } else if habit == :writes_backwards {
+    } else if method.has(:writes_backwards) {
       moves.push(:divide(round, quotient.size))
       quotient.push(round.times)
     } else {
@@ -126,7 +126,7 @@ pub fn work(dividend: Number, divisor: Number, habit: Habit?) -> Work {
   }
 
   if not left.is_zero() {
-    if habit == :drops_remainder or habit == :divides_each_digit {
+    if method.has(:drops_remainder) or method.has(:divides_each_digit) {
       moves.push(:drop_remainder(replace(edit left, Number([]))))
     } else {
       moves.push(:write_remainder(left))
@@ -136,15 +136,15 @@ pub fn work(dividend: Number, divisor: Number, habit: Habit?) -> Work {
   // Some children write a 0 over each of the first digits that the divisor doesn't go into. In a
   // quotient that's written backwards, those zeros wouldn't be at the front.
   front_zeros = number.front_zeros(quotient)
-    + if habit == :writes_backwards { 0 } else { moves.count(move => move is :look_further(_)) }
+    + if method.has(:writes_backwards) { 0 } else { moves.count(move => move is :look_further(_)) }
 
   Work { moves, front_zeros, quotient: Number(quotient), remainder: left }
 }
 
 pub fn Work.leaves_off_remainder(self) -> Bool { @moves.any(move => move is :drop_remainder(_)) }
 
-fn skips_zero_at(place: Size, habit: Habit?) -> Bool {
-  habit == :skips_zeros or (habit == :skips_last_zero and place == 0)
+fn skips_zero_at(place: Size, method: Method) -> Bool {
+  method.has(:skips_zeros) or (method.has(:skips_last_zero) and place == 0)
 }
 
 // The divisor times each digit.
@@ -154,7 +154,7 @@ fn times_table(divisor: Number) -> List<Number> {
 
   var multiples = List<Number>()
   for times in 0..10 {
-    multiples.push(multiplication.work(divisor, Number([times]), none).product)
+    multiples.push(multiplication.work(divisor, Number([times]), :right).product)
   }
 
   multiples
@@ -170,7 +170,7 @@ fn divide_once(place: Size, part: Number, multiples: [Number]) -> Round {
   for times in reverse 0..10 {
     invariant times == 10 or part.value() < multiples[times].value()
 
-    if subtraction.work(part, multiples[times], none) is some(done) {
+    if subtraction.work(part, multiples[times], :right) is some(done) {
       return Round { place, part, times, product: multiples[times], left: done.difference }
     }
   }

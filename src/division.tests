@@ -1,8 +1,9 @@
-import ./helpers { all_methods, drawn_divisions, number_of }
+import ./habit { Habit }
+import ./helpers { all_methods, drawn_divisions, method_of, number_of }
 import ./plain_model
 
 fn answer(dividend: i128, divisor: i128, habit: Habit?) -> Text {
-  done = work(number_of(dividend), number_of(divisor), habit)
+  done = work(number_of(dividend), number_of(divisor), method_of(habit))
   "{done.quotient} r {done.remainder}"
 }
 
@@ -52,9 +53,11 @@ test "no habit panics" (dividend: u64, less_one: u16, habit: Habit) {
 
 test "each method gives the plain model's quotient and remainder" (seed: u64) {
   for (a, b) in drawn_divisions(seed, 8) {
-    for habit in all_methods() {
-      (quotient, remainder) = plain_model.quotient_and_remainder(a, b, habit)
-      expect (a, b, habit, answer(a, b, habit)) == (a, b, habit, "{quotient} r {remainder}")
+    for method in all_methods() {
+      done = work(number_of(a), number_of(b), method)
+      (quotient, left) = plain_model.quotient_and_remainder(a, b, plain_model.habits_of(method))
+      expect (a, b, method, "{done.quotient} r {done.remainder}")
+        == (a, b, method, "{quotient} r {left}")
     }
   }
 }

@@ -1,11 +1,13 @@
 import ./habit { Habit }
-import ./helpers { different_workings, drawn_divisions, entry_of, picture, problem_of }
+import ./helpers { different_workings, drawn_divisions, entry_of, method_of, picture, problem_of }
+import ./method { Method }
 import ./pencil { Page, read_words, squares_read }
 import ./plain_model { digit, length, worth }
 
 fn steps_of(question: Str, habit: Habit?) -> List<Step> {
   problem = entry_of("{question} = 0").problem
-  :division(done) = (problem.work(habit) else panic("it got stuck")) else panic("it isn't one")
+  method = method_of(habit)
+  :division(done) = (problem.work(method) else panic("it got stuck")) else panic("it isn't one")
   lay_out(problem, done.moves).steps
 }
 
@@ -80,7 +82,7 @@ test "a quotient that's written backwards starts over the ones" {
 // `place`.
 type Follower {
   page: Page,
-  habit: Habit?,
+  method: Method,
   dividend: Int,
   divisor: Int,
   row: Int = 2,
@@ -88,7 +90,7 @@ type Follower {
   on_top: List<Int> = [],
 }
 
-fn Follower.new(dividend: Int, divisor: Int, habit: Habit?) -> Follower {
+fn Follower.new(dividend: Int, divisor: Int, method: Method) -> Follower {
   width = length(dividend)
   var page = Page()
   page.write_number(2, 0, dividend)
@@ -96,7 +98,7 @@ fn Follower.new(dividend: Int, divisor: Int, habit: Habit?) -> Follower {
   page.write(1, width, "┌")
   page.write(2, width, "│")
   page.rule(1, 0, width)
-  Follower { page, habit, dividend, divisor, place: width - 1 }
+  Follower { page, method, dividend, divisor, place: width - 1 }
 }
 
 // The number in a row that ends in the column that's being worked.
@@ -130,7 +132,11 @@ fn Follower.follow(edit self, words: Str) -> List<(Int, Int)> {
       times = part / @divisor
       expect numbers
         == if times == 0 { [@divisor, part, 0] } else { [@divisor, times, part, times] }
-      @page.write_number(0, if @habit == :writes_backwards { @on_top.size } else { @place }, times)
+      @page.write_number(
+        0,
+        if @method.has(:writes_backwards) { @on_top.size } else { @place },
+        times,
+      )
       @on_top.push(times)
 
       // With nothing to subtract or bring down, the next digit is read where it stands.
@@ -139,7 +145,7 @@ fn Follower.follow(edit self, words: Str) -> List<(Int, Int)> {
     }
     "# doesn't go into #. write # on top, and ignore the # that's left." => {
       expect numbers == [@divisor, part, 0, part] and 0 < part < @divisor < 10
-      expect @habit == :divides_each_digit and @row == 2
+      expect @method.has(:divides_each_digit) and @row == 2
       @page.write_number(0, @place, 0)
       @on_top.push(0)
       @page.cross_out(@row, @place)
@@ -148,7 +154,7 @@ fn Follower.follow(edit self, words: Str) -> List<(Int, Int)> {
     }
     "# doesn't go into #, so write nothing on top." => {
       expect numbers == [@divisor, part] and part < @divisor
-      expect @habit == :skips_zeros or (@habit == :skips_last_zero and @place == 0)
+      expect @method.has(:skips_zeros) or (@method.has(:skips_last_zero) and @place == 0)
       divisor_squares + part_squares
     }
     "# × # = #. write that under #." => {
@@ -172,7 +178,7 @@ fn Follower.follow(edit self, words: Str) -> List<(Int, Int)> {
       [(2, @place)]
     }
     "forget the # that's left, and bring down the # by itself." => {
-      expect @habit is :forgets_leftovers | :divides_each_digit
+      expect @method.has(:forgets_leftovers) or @method.has(:divides_each_digit)
       for (row, place) in part_squares { @page.cross_out(row, place) }
       brought = @bring_down()
       expect numbers == [part, brought] and part > 0
@@ -185,7 +191,9 @@ fn Follower.follow(edit self, words: Str) -> List<(Int, Int)> {
       part_squares
     }
     "there's nothing more to bring down. the # that's left is ignored." => {
-      expect numbers == [part] and @place == 0 and @habit is :drops_remainder | :divides_each_digit
+      expect numbers == [part]
+        and @place == 0
+        and (@method.has(:drops_remainder) or @method.has(:divides_each_digit))
       part_squares
     }
     else => panic("these words aren't known: {words}")
@@ -194,9 +202,9 @@ fn Follower.follow(edit self, words: Str) -> List<(Int, Int)> {
 
 test "each method's words are true of the paper, and each number is in its columns" (seed: u64) {
   for (dividend, divisor) in drawn_divisions(seed, 4) {
-    for (habit, steps) in different_workings(problem_of(dividend, :divided_by, divisor)) {
+    for (method, steps) in different_workings(problem_of(dividend, :divided_by, divisor)) {
       expect read_words(steps[0].words).1 == [divisor, dividend]
-      var follower = Follower(dividend, divisor, habit)
+      var follower = Follower(dividend, divisor, method)
       for at, step in steps[..steps.size - 1] {
         if at > 0 {
           expect follower.follow(step.words).sorted() == squares_read(step)

@@ -2,6 +2,7 @@ import random
 import ./app
 import ./diagnosis { Entry }
 import ./habit { Habit }
+import ./method { Method }
 import ./number { Number }
 import ./paper { Step }
 import ./plain_model { Question }
@@ -75,16 +76,20 @@ fn drawn_number(edit rng: random.Rng, longest: Size = 8) -> Int {
   drawn
 }
 
-// The right method, which is none, and then each habit.
-pub fn all_methods() -> List<Habit?> { [none] + Habit.all.map(habit => some(habit)) }
+pub fn method_of(habit: Habit?) -> Method {
+  if habit is some(only) { :single(only) } else { :right }
+}
 
-// The right working's steps, and those of each habit that changes any of them and doesn't get
+// The right method, and then each habit.
+pub fn all_methods() -> List<Method> { [Method.right] + Habit.all.map(habit => method_of(habit)) }
+
+// The right working's steps, and those of each method that changes any of them and doesn't get
 // stuck.
-pub fn different_workings(problem: Problem) -> List<(Habit?, List<Step>)> {
-  var found = List<(Habit?, List<Step>)>()
-  for habit in all_methods() {
-    done = working.of(problem, habit) else continue
-    if habit is none or done.steps != found[0].1 { found.push((habit, done.steps)) }
+pub fn different_workings(problem: Problem) -> List<(Method, List<Step>)> {
+  var found = List<(Method, List<Step>)>()
+  for method in all_methods() {
+    done = working.of(problem, method) else continue
+    if method is :right or done.steps != found[0].1 { found.push((method, done.steps)) }
   }
 
   found

@@ -9,7 +9,7 @@ data Marked { question: Question, written: Text, explaining: List<Habit>, spoili
 
 fn Marked.new(question: Question, written: Str) -> Marked {
   is_right = written == question.right_answer()
-  spoiling = Habit.all.filter(habit => is_right and question.answer(habit) != written)
+  spoiling = Habit.all.filter(habit => is_right and question.answer(:single(habit)) != written)
   Marked { question, written, explaining: question.habits_explaining(written), spoiling }
 }
 

@@ -1,5 +1,5 @@
 // Long multiplication: a row for each digit of the bottom number, and then the sum of the rows.
-import ./habit { Habit }
+import ./method { Method }
 import ./number { Digit, Number, digit_at, unit, value, value_below }
 
 // A digit of the problem, and the column that it's in.
@@ -32,24 +32,24 @@ pub spec fn answer_width(moves: [Move]) -> Int {
   }
 }
 
-pub fn work(top: Number, bottom: Number, habit: Habit?) -> Work {
+pub fn work(top: Number, bottom: Number, method: Method) -> Work {
   claim terminates
   claim never panics
-  claim if habit is none { result.product.value() == top.value() * bottom.value() }
+  claim if method is :right { result.product.value() == top.value() * bottom.value() }
   claim result.front_zeros + result.product.digits.size == answer_width(result.moves)
 
-  has_one_row = habit == :column_by_column or habit == :ones_digit_only
+  has_one_row = method.has(:column_by_column) or method.has(:ones_digit_only)
   row_count = if has_one_row { 1 } else { bottom.digits.size }
   var moves = List<Move>(), rows = List<Row>()
   for row in 0..row_count {
-    invariant if habit is none {
+    invariant if method is :right {
       rows.sum(each => value(each)) == top.value() * value_below(bottom.digits, row)
     }
 
-    rows.push(multiply_row(top, bottom, row, habit, edit moves))
+    rows.push(multiply_row(top, bottom, row, method, edit moves))
   }
 
-  digits = if rows is [only] { only } else { add_rows(rows, habit, edit moves) }
+  digits = if rows is [only] { only } else { add_rows(rows, method, edit moves) }
   Work { moves, front_zeros: number.front_zeros(digits), product: Number(digits) }
 }
 
@@ -57,25 +57,25 @@ fn multiply_row(
   top: Number,
   bottom: Number,
   row: Size,
-  habit: Habit?,
+  method: Method,
   edit moves: List<Move>,
 ) -> Row {
   require row < bottom.digits.size
   claim 1 <= result.size == answer_width(moves)
-  claim if habit is none {
+  claim if method is :right {
     value(result) == top.value() * bottom.digits[row] * unit(row)
   }
 
-  zeros = if habit == :no_placeholder { 0 } else { row }
+  zeros = if method.has(:no_placeholder) { 0 } else { row }
   if bottom.digits.size > 1 { moves.push(:start_row(factor(bottom, row), zeros)) }
 
-  is_by_column = habit == :column_by_column
+  is_by_column = method.has(:column_by_column)
   width = if is_by_column { max(top.digits.size, bottom.digits.size) } else { top.digits.size }
   var digits: Row = List.filled(zeros, 0), carry: Size = 0
   for place in 0..width {
-    invariant if habit is none and place < width { digits.size == row + place }
+    invariant if method is :right and place < width { digits.size == row + place }
     invariant if place == width { carry == 0 }
-    invariant if habit is none {
+    invariant if method is :right {
       value(digits) + carry * unit(row + place)
         == value_below(top.digits, place) * bottom.digits[row] * unit(row)
     }
@@ -83,11 +83,11 @@ fn multiply_row(
     // Going column by column, the shorter number's first digit is used again and again.
     above = factor(top, min(place, top.digits.size - 1))
     by = factor(bottom, if is_by_column { min(place, bottom.digits.size - 1) } else { row })
-    total = column_product(above.digit, by.digit, carry, habit)
+    total = column_product(above.digit, by.digit, carry, method)
     proof number.units_multiply(row, place)
-    written = if place == width - 1 or habit == :never_carries {
+    written = if place == width - 1 or method.has(:never_carries) {
       write_whole(edit digits, total)
-    } else if habit == :carries_wrong_digit and total >= 10 {
+    } else if method.has(:carries_wrong_digit) and total >= 10 {
       write(edit digits, total, Digit(total / 10), total % 10)
     } else {
       write(edit digits, total, total % 10, total / 10)
@@ -102,17 +102,15 @@ fn multiply_row(
 
 fn factor(of: Number, place: Size) -> Factor { Factor { place, digit: of.digits[place] } }
 
-fn column_product(top: Digit, by: Digit, carry: Size, habit: Habit?) -> Size {
-  match habit {
-    :forgets_carry => top * by
-    :adds_carry_first => (top + carry) * by
-    :times_zero_is_n if top == 0 or by == 0 => max(top, by) + carry
-    else => top * by + carry
-  }
+fn column_product(top: Digit, by: Digit, carry: Size, method: Method) -> Size {
+  if method.has(:forgets_carry) { return top * by }
+  if method.has(:adds_carry_first) { return (top + carry) * by }
+  if method.has(:times_zero_is_n) and (top == 0 or by == 0) { return max(top, by) + carry }
+  top * by + carry
 }
 
-fn add_rows(rows: [Row], habit: Habit?, edit moves: List<Move>) -> List<Digit> {
-  claim if habit is none { value(result) == rows.sum(row => value(row)) }
+fn add_rows(rows: [Row], method: Method, edit moves: List<Move>) -> List<Digit> {
+  claim if method is :right { value(result) == rows.sum(row => value(row)) }
   claim if rows.any(row => row.size >= 1) { 1 <= result.size == answer_width(moves) }
 
   width = rows.map(row => row.size).max() else 0
@@ -121,13 +119,13 @@ fn add_rows(rows: [Row], habit: Habit?, edit moves: List<Move>) -> List<Digit> {
   for place in 0..width {
     invariant if place < width { digits.size == place } else { carry == 0 }
     invariant if place > 0 { 1 <= digits.size == answer_width(moves) }
-    invariant if habit is none {
+    invariant if method is :right {
       value(digits) + carry * unit(place) == rows.sum(row => value_below(row, place))
     }
 
     addends = rows.filter_map(row => row.get(place))
     total = rows.sum(row => Int(digit_at(row, place)))
-      + if habit == :adds_without_carry { 0 } else { carry }
+      + if method.has(:adds_without_carry) { 0 } else { carry }
     proof one_more_column(rows, place)
     written = if place == width - 1 {
       write_whole(edit digits, total)

@@ -1,8 +1,9 @@
-import ./helpers { all_methods, drawn_pairs, number_of }
+import ./habit { Habit }
+import ./helpers { all_methods, drawn_pairs, method_of, number_of }
 import ./plain_model
 
 fn answer(top: Int, bottom: Int, habit: Habit?) -> Text {
-  "{work(number_of(top), number_of(bottom), habit).product}"
+  "{work(number_of(top), number_of(bottom), method_of(habit)).product}"
 }
 
 test "the right method gives the product" (top: u32, bottom: u32) {
@@ -11,7 +12,7 @@ test "the right method gives the product" (top: u32, bottom: u32) {
 
 test "a column of many rows can carry more than 9" {
   nines = Number(List.filled(30, 9))
-  expect "{work(nines, nines, none).product}" == "9".repeat(29) + "8" + "0".repeat(29) + "1"
+  expect "{work(nines, nines, :right).product}" == "9".repeat(29) + "8" + "0".repeat(29) + "1"
 }
 
 // These answers were worked by hand.
@@ -52,14 +53,15 @@ test "column by column, the shorter number's first digit is used again" {
 }
 
 test "no habit panics" (top: u64, bottom: u64, habit: Habit) {
-  _ = work(number_of(top), number_of(bottom), habit)
+  _ = work(number_of(top), number_of(bottom), method_of(habit))
 }
 
 test "each method gives the plain model's product" (seed: u64) {
   for (top, bottom) in drawn_pairs(seed, 10) {
-    for habit in all_methods() {
-      expected = "{plain_model.product(top, bottom, habit)}"
-      expect (top, bottom, habit, answer(top, bottom, habit)) == (top, bottom, habit, expected)
+    for method in all_methods() {
+      given = "{work(number_of(top), number_of(bottom), method).product}"
+      expected = "{plain_model.product(top, bottom, plain_model.habits_of(method))}"
+      expect (top, bottom, method, given) == (top, bottom, method, expected)
     }
   }
 }

@@ -1,5 +1,5 @@
 // Puts a long multiplication's moves on paper and into words.
-import ./habit { Habit }
+import ./method { Method }
 import ./multiplication { Factor, Move, Product, Sum, Written }
 import ./number
 import ./paper { Mark, Spot, Step, Working, bottom_row, mark, notes_row, top_row }
@@ -8,7 +8,7 @@ import ./problem { Problem }
 // If there are rows to add, the carries of their sum go between them and the line.
 const sum_notes_row = paper.line_row + 1
 
-pub fn lay_out(problem: Problem, moves: [Move], habit: Habit?) -> Working {
+pub fn lay_out(problem: Problem, moves: [Move], method: Method) -> Working {
   (top, bottom) = (problem.first.digits, problem.second.digits)
   first_row = if bottom.size > 1 { sum_notes_row + 1 } else { paper.line_row + 1 }
   sum_row = first_row + bottom.size + 1
@@ -31,7 +31,7 @@ pub fn lay_out(problem: Problem, moves: [Move], habit: Habit?) -> Working {
         column = written.place - shift
         carry = carry_marks(written, notes_row, column)
         steps.push(Step {
-          words: "{product_words(product, habit)} {written_words(written)}",
+          words: "{product_words(product, method)} {written_words(written)}",
           marks: paper.digit_marks(written.digits, first_row + product.row, written.place) + carry,
           reads: [
             Spot { row: notes_row, place: column },
@@ -52,7 +52,7 @@ pub fn lay_out(problem: Problem, moves: [Move], habit: Habit?) -> Working {
       :add(sum) => {
         written = sum.written
         steps.push(Step {
-          words: "{paper.heading(written.place)}: {sum_words(sum, habit)} {written_words(written)}",
+          words: "{paper.heading(written.place)}: {sum_words(sum, method)} {written_words(written)}",
           marks: paper.digit_marks(written.digits, sum_row, written.place)
             + carry_marks(written, sum_notes_row, written.place),
           reads: List.filled_by(bottom.size + 1, i => Spot {
@@ -82,20 +82,20 @@ fn start_words(by: Factor, zeros: Size) -> Text {
     + "{zeros.with_noun("zero", "zeros")}."
 }
 
-fn product_words(product: Product, habit: Habit?) -> Text {
+fn product_words(product: Product, method: Method) -> Text {
   (by, top, carry, total) =
     (product.by.digit, product.top.digit, product.carry, product.written.total)
-  if habit == :adds_carry_first and carry > 0 {
+  if method.has(:adds_carry_first) and carry > 0 {
     return "{top} and the carried {carry} make {top + carry}, and {by} × {top + carry} = {total}."
   }
 
-  with_carry("{by} × {top} =", carry, total, is_forgotten: habit == :forgets_carry)
+  with_carry("{by} × {top} =", carry, total, is_forgotten: method.has(:forgets_carry))
 }
 
-fn sum_words(sum: Sum, habit: Habit?) -> Text {
+fn sum_words(sum: Sum, method: Method) -> Text {
   addends = sum.addends.map(digit => "{digit}").join(" + ")
   lead = if sum.addends.size > 1 { "{addends} =" } else { "there's only" }
-  with_carry(lead, sum.carry, sum.written.total, is_forgotten: habit == :adds_without_carry)
+  with_carry(lead, sum.carry, sum.written.total, is_forgotten: method.has(:adds_without_carry))
 }
 
 fn with_carry(lead: Str, carry: Size, total: Size, is_forgotten: Bool) -> Text {

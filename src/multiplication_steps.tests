@@ -1,12 +1,14 @@
-import ./helpers { different_workings, drawn_pairs, entry_of, picture, problem_of }
+import ./habit { Habit }
+import ./helpers { different_workings, drawn_pairs, entry_of, method_of, picture, problem_of }
 import ./pencil { Page, read_words, squares_read }
 import ./plain_model
 
 fn steps_of(question: Str, habit: Habit?) -> List<Step> {
   problem = entry_of("{question} = 0").problem
+  method = method_of(habit)
   :multiplication(done) =
-    (problem.work(habit) else panic("it got stuck")) else panic("it isn't one")
-  lay_out(problem, done.moves, habit).steps
+    (problem.work(method) else panic("it got stuck")) else panic("it isn't one")
+  lay_out(problem, done.moves, method).steps
 }
 
 test "each row is written in its place, and then they're added" {
@@ -68,7 +70,7 @@ test "each wrong move is put into words" {
 
 // Follows a working with a pencil. It's at column `place` of the top number or of the sum, and
 // writes in `row`. `rows` lists those that have been begun for a digit of the bottom number.
-type Follower { page: Page, habit: Habit?, rows: List<Int> = [], row: Int = 4, place: Int = 0 }
+type Follower { page: Page, method: Method, rows: List<Int> = [], row: Int = 4, place: Int = 0 }
 
 fn Follower.follow(edit self, step: Step) {
   (shape, numbers) = read_words(step.words)
@@ -92,7 +94,7 @@ fn Follower.start_row(edit self, shape: Str, numbers: [Int]) {
   @page.rub_out_row(0)
   if done == 0 {
     expect shape == "multiply by the # in column # first." and numbers == [by, 1]
-  } else if @habit == :no_placeholder {
+  } else if @method.has(:no_placeholder) {
     expect shape == "now the #. start its row in column # again." and numbers == [by, 1]
   } else {
     expect shape.starts_with("now the #. it's in column #, so its row ends in # zero")
@@ -103,7 +105,7 @@ fn Follower.start_row(edit self, shape: Str, numbers: [Int]) {
 
 fn Follower.multiply(edit self, step: Step) {
   (top_length, bottom_length) = (@page.row_length(1), @page.row_length(2))
-  (top_place, by_place, width) = if @habit == :column_by_column {
+  (top_place, by_place, width) = if @method.has(:column_by_column) {
     (min(@place, top_length - 1), min(@place, bottom_length - 1), max(top_length, bottom_length))
   } else {
     (@place, max(@rows.size - 1, 0), top_length)
@@ -116,14 +118,14 @@ fn Follower.multiply(edit self, step: Step) {
   expect squares_read(step)[1..] == [(1, top_place), (2, by_place)]
 
   // This is the only equation that may be false, since it's the child's mistake.
-  product = if @habit == :times_zero_is_n and top * by == 0 { top + by } else { top * by }
+  product = if @method.has(:times_zero_is_n) and top * by == 0 { top + by } else { top * by }
   (said, total) = if carry == 0 {
     ("{by} × {top} = {product}.", product)
-  } else if @habit == :adds_carry_first {
+  } else if @method.has(:adds_carry_first) {
     sum = top + carry
     ("{top} and the carried {carry} make {sum}, and {by} × {sum} = {by * sum}.", by * sum)
   } else {
-    after_carry("{by} × {top} =", product, carry, forgets: @habit == :forgets_carry)
+    after_carry("{by} × {top} =", product, carry, forgets: @method.has(:forgets_carry))
   }
 
   written = @write(total, is_last: @place == width - 1, carry_row: 0)
@@ -148,7 +150,7 @@ fn Follower.add(edit self, step: Step) {
   (said, total) = if carry == 0 {
     ("{lead} {addends.sum()}.", addends.sum())
   } else {
-    after_carry(lead, addends.sum(), carry, forgets: @habit == :adds_without_carry)
+    after_carry(lead, addends.sum(), carry, forgets: @method.has(:adds_without_carry))
   }
 
   (heading, words) = step.words.cut_text(": ")
@@ -167,9 +169,9 @@ fn after_carry(lead: Str, subtotal: Int, carry: Int, forgets: Bool) -> (Text, In
 // Writes a column's total, with any carry above the next column. Returns the words for that.
 fn Follower.write(edit self, total: Int, is_last: Bool, carry_row: Int) -> Text {
   is_product = carry_row == 0
-  (written, carried) = if is_last or total < 10 or (is_product and @habit == :never_carries) {
+  (written, carried) = if is_last or total < 10 or (is_product and @method.has(:never_carries)) {
     (total, 0)
-  } else if is_product and @habit == :carries_wrong_digit {
+  } else if is_product and @method.has(:carries_wrong_digit) {
     (total / 10, total % 10)
   } else {
     (total % 10, total / 10)
@@ -184,8 +186,8 @@ fn Follower.write(edit self, total: Int, is_last: Bool, carry_row: Int) -> Text 
 }
 
 fn follow_each_method(top: Int, bottom: Int) {
-  for (habit, steps) in different_workings(problem_of(top, :times, bottom)) {
-    var follower = Follower { page: Page.stacked(top, "×", bottom), habit }
+  for (method, steps) in different_workings(problem_of(top, :times, bottom)) {
+    var follower = Follower { page: Page.stacked(top, "×", bottom), method }
     for at in 0..steps.size - 1 {
       if at > 0 { follower.follow(steps[at]) }
       expect follower.page.differences(steps[..at + 1]) == []
@@ -193,8 +195,8 @@ fn follow_each_method(top: Int, bottom: Int) {
 
     page = follower.page
     values = (follower.rows + [follower.row]).map(row => page.row_value(row, page.row_length(row)))
-    expect values.last() == plain_model.product(top, bottom, habit)
-    rows = plain_model.product_rows(top, bottom, habit)
+    expect values.last() == plain_model.product(top, bottom, plain_model.habits_of(method))
+    rows = plain_model.product_rows(top, bottom, plain_model.habits_of(method))
     expect values[..rows.size] == rows
   }
 }

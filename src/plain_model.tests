@@ -1,6 +1,7 @@
 // What each method answers, worked out on plain integers, with no moves or paper. It shares only
-// the names of habits and operators with the program, so that one slip can't change both.
+// the names of habits, methods and operators with the program, so that one slip can't change both.
 import ./habit { Habit }
+import ./method { Method }
 import ./problem { Operator }
 
 pub data Question { first: Int, operator: Operator, second: Int }
@@ -17,25 +18,35 @@ pub Question is Shown {
   }
 }
 
-pub fn Question.right_answer(self) -> Text { @answer(none) else panic("the model got stuck") }
+pub fn Question.right_answer(self) -> Text { @answer(:right) else panic("the model got stuck") }
 
 // The wrong answer of each habit that gives one.
 pub fn Question.wrong_answers(self) -> List<(Habit, Text)> {
   right = @right_answer()
-  Habit.all.filter_map(habit => (habit, try @answer(habit))).filter(((_, given)) => given != right)
+  Habit.all
+    .filter_map(habit => (habit, try @answer(:single(habit))))
+    .filter(((_, given)) => given != right)
 }
 
 pub fn Question.habits_explaining(self, written: Str) -> List<Habit> {
   @wrong_answers().filter(((_, given)) => given == written).map(((habit, _)) => habit)
 }
 
-// The answer as it's shown, or none if the habit gets stuck.
-pub fn Question.answer(self, habit: Habit?) -> Text? {
+pub fn habits_of(method: Method) -> List<Habit> {
+  match method {
+    :right => []
+    :single(habit) => [habit]
+  }
+}
+
+// The answer as it's shown, or none if the method gets stuck.
+pub fn Question.answer(self, method: Method) -> Text? {
+  habits = habits_of(method)
   match @operator {
-    :minus => "{try difference(@first, @second, habit)}"
-    :times => "{product(@first, @second, habit)}"
+    :minus => "{try difference(@first, @second, habits)}"
+    :times => "{product(@first, @second, habits)}"
     :divided_by => {
-      (quotient, remainder) = quotient_and_remainder(@first, @second, habit)
+      (quotient, remainder) = quotient_and_remainder(@first, @second, habits)
       if remainder == 0 { "{quotient}" } else { "{quotient} r {remainder}" }
     }
   }
@@ -52,24 +63,25 @@ pub fn digit(n: i128, place: Int) -> Int { Int(n / worth(place) % 10) }
 
 // The program looks ahead for a lender and rewrites the top number. This never looks ahead: a
 // column that needs ten just takes it, and leaves a debt for the columns to its left.
-pub fn difference(top: Int, bottom: Int, habit: Habit?) -> i128? {
+pub fn difference(top: Int, bottom: Int, habits: [Habit]) -> i128? {
   require top >= bottom
 
   var answer = "", debt = 0
   for place in 0..length(top) {
-    (above, unpaid) = pay(digit(top, place), debt, digit(top, place + 1), habit)
+    (above, unpaid) = pay(digit(top, place), debt, digit(top, place + 1), habits)
     below = digit(bottom, place)
     (written, borrowed) = if above >= below {
       (above - below, 0)
+    } else if above == 0 and habits.has(:zero_minus_n_is_n) {
+      (below, 0)
+    } else if above == 0 and habits.has(:zero_minus_n_is_zero) {
+      (0, 0)
+    } else if habits.has(:smaller_from_larger) {
+      (below - above, 0)
+    } else if habits.has(:zero_if_too_small) {
+      (0, 0)
     } else {
-      match habit {
-        :smaller_from_larger => (below - above, 0)
-        :zero_if_too_small => (0, 0)
-        :zero_minus_n_is_n if above == 0 => (below, 0)
-        :zero_minus_n_is_zero if above == 0 => (0, 0)
-        :borrows_for_free => (above + 10 - below, 0)
-        else => (above + 10 - below, 1)
-      }
+      (above + 10 - below, if habits.has(:borrows_for_free) { 0 } else { 1 })
     }
 
     answer = "{written}{answer}"  // Even a 10 is written whole.
@@ -80,20 +92,21 @@ pub fn difference(top: Int, bottom: Int, habit: Habit?) -> i128? {
 }
 
 // What a top digit becomes when a debt reaches it, and how much of the debt goes on to the next.
-fn pay(own: Int, debt: Int, next: Int, habit: Habit?) -> (Int, Int) {
+fn pay(own: Int, debt: Int, next: Int, habits: [Habit]) -> (Int, Int) {
   if own >= debt { return (own - debt, 0) }
-  match habit {
-    :zeros_to_nines => (9, if next == 0 { 1 } else { 0 })
-    :zeros_to_tens => (10, 1)
-    :jumps_over_zeros => (0, debt - own)
-    :stops_at_zero => (0, 0)
-    else => (9, 1)
+  if habits.has(:zeros_to_nines) {
+    return (9, if next == 0 { 1 } else { 0 })
   }
+
+  if habits.has(:zeros_to_tens) { return (10, 1) }
+  if habits.has(:jumps_over_zeros) { return (0, debt - own) }
+  if habits.has(:stops_at_zero) { return (0, 0) }
+  (9, 1)
 }
 
-pub fn product(top: Int, bottom: Int, habit: Habit?) -> i128 {
-  rows = product_rows(top, bottom, habit)
-  if habit != :adds_without_carry { return rows.sum() }
+pub fn product(top: Int, bottom: Int, habits: [Habit]) -> i128 {
+  rows = product_rows(top, bottom, habits)
+  if not habits.has(:adds_without_carry) { return rows.sum() }
 
   // The last column has nowhere to carry to, so its whole sum is written.
   last = length(rows[rows.size - 1]) - 1
@@ -107,10 +120,10 @@ pub fn product(top: Int, bottom: Int, habit: Habit?) -> i128 {
 }
 
 // What each row of a long multiplication stands for, going by the columns that it's written in.
-pub fn product_rows(top: Int, bottom: Int, habit: Habit?) -> List<i128> {
-  match habit {
-    :ones_digit_only => [i128(top) * digit(bottom, 0)]
-    :column_by_column => {
+pub fn product_rows(top: Int, bottom: Int, habits: [Habit]) -> List<i128> {
+  match habits {
+    [:ones_digit_only] => [i128(top) * digit(bottom, 0)]
+    [:column_by_column] => {
       columns = List.filled_by(length(max(top, bottom)), place => {
         digit_or_first(top, place) * digit_or_first(bottom, place) * worth(place)
       })
@@ -118,8 +131,8 @@ pub fn product_rows(top: Int, bottom: Int, habit: Habit?) -> List<i128> {
       [columns.sum()]
     }
     else => List.filled_by(length(bottom), place => {
-      times_digit(top, digit(bottom, place), habit)
-        * if habit == :no_placeholder { 1 } else { worth(place) }
+      times_digit(top, digit(bottom, place), habits)
+        * if habits.has(:no_placeholder) { 1 } else { worth(place) }
     })
   }
 }
@@ -127,39 +140,39 @@ pub fn product_rows(top: Int, bottom: Int, habit: Habit?) -> List<i128> {
 fn digit_or_first(n: Int, place: Int) -> Int { digit(n, min(place, length(n) - 1)) }
 
 // Works the ones of `top`, and then writes the rest of the row to the left of them.
-fn times_digit(top: Int, by: Int, habit: Habit?, carry: Int = 0) -> i128 {
+fn times_digit(top: Int, by: Int, habits: [Habit], carry: Int = 0) -> i128 {
   (rest, ones) = (top / 10, top % 10)
-  total = match habit {
-    :forgets_carry | :never_carries => ones * by
-    :adds_carry_first => (ones + carry) * by
-    :times_zero_is_n if ones * by == 0 => ones + by + carry
-    :times_zero_is_n | :carries_wrong_digit => ones * by + carry
+  total = match habits {
+    [:forgets_carry] | [:never_carries] => ones * by
+    [:adds_carry_first] => (ones + carry) * by
+    [:times_zero_is_n] if ones * by == 0 => ones + by + carry
+    [:times_zero_is_n] | [:carries_wrong_digit] => ones * by + carry
     else => return i128(top) * by
   }
 
   if rest == 0 { return total }
 
-  (written, carried) = match habit {
-    :never_carries => (total, 0)
-    :carries_wrong_digit if total > 9 => (total / 10, total % 10)
+  (written, carried) = match habits {
+    [:never_carries] => (total, 0)
+    [:carries_wrong_digit] if total > 9 => (total / 10, total % 10)
     else => (total % 10, total / 10)
   }
 
-  times_digit(rest, by, habit, carried) * worth(length(written)) + written
+  times_digit(rest, by, habits, carried) * worth(length(written)) + written
 }
 
 // Most habits of division only spoil the way that the true answer is written.
-pub fn quotient_and_remainder(dividend: Int, divisor: Int, habit: Habit?) -> (Int, Int) {
+pub fn quotient_and_remainder(dividend: Int, divisor: Int, habits: [Habit]) -> (Int, Int) {
   (quotient, remainder) = (dividend / divisor, dividend % divisor)
-  match habit {
-    :skips_zeros => (int_of("{quotient}".replace("0", "")), remainder)
-    :skips_last_zero if quotient % 10 == 0 => (quotient / 10, remainder)
-    :drops_remainder => (quotient, 0)
-    :forgets_leftovers => forgetful_division(dividend, divisor)
-    :divides_each_digit if divisor < 10 =>
+  match habits {
+    [:skips_zeros] => (int_of("{quotient}".replace("0", "")), remainder)
+    [:skips_last_zero] if quotient % 10 == 0 => (quotient / 10, remainder)
+    [:drops_remainder] => (quotient, 0)
+    [:forgets_leftovers] => forgetful_division(dividend, divisor)
+    [:divides_each_digit] if divisor < 10 =>
       (int_of("{dividend}".bytes.map(each => "{(each - '0') / divisor}").join("")), 0)
-    :divides_each_digit => (forgetful_division(dividend, divisor).0, 0)
-    :writes_backwards =>
+    [:divides_each_digit] => (forgetful_division(dividend, divisor).0, 0)
+    [:writes_backwards] =>
       (int_of("{quotient}".char_list().reversed().map(each => "{each}").join("")), remainder)
     else => (quotient, remainder)
   }

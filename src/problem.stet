@@ -1,6 +1,6 @@
 // A homework problem of any of the three kinds, and the answer that a method gives for it.
 import ./division
-import ./habit { Habit }
+import ./method { Method }
 import ./multiplication
 import ./number { Digit, Number }
 import ./subtraction
@@ -69,38 +69,37 @@ pub fn Problem.new(first: Number, operator: Operator, second: Number) -> Problem
     made.first == first and made.operator == operator and made.second == second
   }
 
-  if operator == :minus and subtraction.work(first, second, none) is none { return none }
+  if operator == :minus and subtraction.work(first, second, :right) is none { return none }
   if operator == :divided_by and second.is_zero() { return none }
   Problem { first, operator, second }
 }
 
-// Works the problem with a habit, or rightly if there's none. A habit of another operation changes
-// nothing. Returns none if the habit gets stuck.
-pub fn Problem.work(self, habit: Habit?) -> Work? {
+// A habit of another operation changes nothing. Returns none if the method gets stuck.
+pub fn Problem.work(self, method: Method) -> Work? {
   claim terminates
   claim never panics
-  claim if habit is none { result is some(done) and is_exact(self, done.answer()) }
+  claim if method is :right { result is some(done) and is_exact(self, done.answer()) }
 
   match @operator {
-    :minus => :subtraction(try subtraction.work(@first, @second, habit))
-    :times => :multiplication(multiplication.work(@first, @second, habit))
-    :divided_by => :division(division.work(@first, @second, habit))
+    :minus => :subtraction(try subtraction.work(@first, @second, method))
+    :times => :multiplication(multiplication.work(@first, @second, method))
+    :divided_by => :division(division.work(@first, @second, method))
   }
 }
 
-pub fn Problem.answer(self, habit: Habit?) -> Answer? { (try @work(habit)).answer() }
+pub fn Problem.answer(self, method: Method) -> Answer? { (try @work(method)).answer() }
 
 // A child may leave off zeros that don't change the answer, but any that they did write have to
-// suit the habit too: 02 for 80 ÷ 4 doesn't come of leaving 0s out.
-pub fn Problem.reproduces(self, habit: Habit, written: WrittenAnswer) -> Bool {
-  claim if result { @answer(habit) == written.answer() }
-  claim if written.is_plain() and @answer(habit) == written.answer() { result }
+// suit the method too: 02 for 80 ÷ 4 doesn't come of leaving 0s out.
+pub fn Problem.reproduces(self, method: Method, written: WrittenAnswer) -> Bool {
+  claim if result { @answer(method) == written.answer() }
+  claim if written.is_plain() and @answer(method) == written.answer() { result }
   claim result
-    == (@work(habit) is some(done)
+    == (@work(method) is some(done)
       and done.answer() == written.answer()
-      and could_read_as(done, habit, written))
+      and could_read_as(done, method, written))
 
-  done = @work(habit) else return false
+  done = @work(method) else return false
   answer = written.answer()
   has_r_0 = not written.remainder.is_empty() and answer.remainder.is_zero()
   done.answer() == answer
@@ -108,13 +107,13 @@ pub fn Problem.reproduces(self, habit: Habit, written: WrittenAnswer) -> Bool {
     and not (has_r_0 and done is :division(divided) and divided.leaves_off_remainder())
 }
 
-// The habit's moves write as many digits as the child did, or more. And if the child wrote a
+// The method's moves write as many digits as the child did, or more. And if the child wrote a
 // remainder, even 0, they don't leave one off.
-spec fn could_read_as(work: Work, habit: Habit, written: WrittenAnswer) -> Bool {
+spec fn could_read_as(work: Work, method: Method, written: WrittenAnswer) -> Bool {
   match work {
     :subtraction(done) => written.digits.size <= subtraction.answer_width(done.moves)
     :multiplication(done) => written.digits.size <= multiplication.answer_width(done.moves)
-    :division(done) => written.digits.size <= division.answer_width(done.moves, habit)
+    :division(done) => written.digits.size <= division.answer_width(done.moves, method)
       and (written.remainder.is_empty()
         or every move in done.moves { move is not :drop_remainder(_) })
   }

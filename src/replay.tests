@@ -1,10 +1,10 @@
 import ./habit { Habit }
-import ./helpers { entry_of, problem_of }
+import ./helpers { entry_of, method_of, problem_of }
 import ./problem { Operator, Problem }
 import ./working
 
 fn steps_of(problem: Problem, habit: Habit?) -> List<Step> {
-  if working.of(problem, habit) is some(done) { done.steps } else { [] }
+  if working.of(problem, method_of(habit)) is some(done) { done.steps } else { [] }
 }
 
 fn replay_of(question: Str, habit: Habit) -> Replay {
@@ -47,8 +47,8 @@ test "a wrong answer's paper parts from the right one's" (a: u32, b: u16, operat
   problem = problem_of(a, operator, b)
   right = steps_of(problem, none)
   for habit in Habit.all {
-    answer = problem.answer(habit) else continue
-    if answer == problem.answer(none) { continue }
+    answer = problem.answer(:single(habit)) else continue
+    if answer == problem.answer(:right) { continue }
 
     replay = Replay(right, steps_of(problem, habit))
     at = replay.parting else panic("they never part")

@@ -2,7 +2,7 @@
 import random
 import ./fake_screen { Screen, down, end, home, left, right, squeezed, up }
 import ./habit { Habit }
-import ./helpers { drawn_questions, problem_of }
+import ./helpers { drawn_questions, method_of, problem_of }
 import ./paper { Spot }
 import ./plain_model { Question }
 import ./working
@@ -21,7 +21,7 @@ data Model {
 
 fn Model.steps(self, habit: Habit?) -> List<Step> {
   problem = problem_of(@question.first, @question.operator, @question.second)
-  (working.of(problem, habit) else panic("it got stuck")).steps
+  (working.of(problem, method_of(habit)) else panic("it got stuck")).steps
 }
 
 // The parting is found as a parent would find it, by comparing the two papers after each step.
@@ -167,8 +167,9 @@ test "each habit plays as far as its parting, where nothing but c goes on" {
     Question { first: 6010, operator: :minus, second: 1866 },
     Question { first: 608, operator: :times, second: 79 },
     Question { first: 7502, operator: :divided_by, second: 3 },
-  ].first_where(one => one.answer(habit) != one.right_answer()) else panic("the habit does no harm")
-  written = question.answer(habit) else panic("the model got stuck")
+  ].first_where(one => one.answer(:single(habit)) != one.right_answer())
+    else panic("the habit does no harm")
+  written = question.answer(:single(habit)) else panic("the model got stuck")
   var (screen, model) = open(question, written)
   while model.habits[model.choice] != habit { press_both("\t", edit screen, edit model) }
 

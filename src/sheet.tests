@@ -10,7 +10,7 @@ test "scrolling only hides part of the paper, and keeps the problem over its col
   var rng = random.new(seed)
   for question in drawn_questions(seed, 2) {
     problem = problem_of(question.first, question.operator, question.second)
-    steps = (working.of(problem, none) else panic("it got stuck")).steps
+    steps = (working.of(problem, :right) else panic("it got stuck")).steps
     sheet = Sheet.around(steps)
     (columns, rows) = (sheet.columns(), sheet.rows)
     whole = cells(sheet.draw(steps, :usual, Window { columns, rows }, Scroll {}))
@@ -66,7 +66,7 @@ test "what a step writes, or else reads, is in sight in any window with room for
 }
 
 test "what's crossed out, small, just written or just read is drawn so" {
-  steps = (working.of(problem_of(653, :minus, 128), none) else panic("it got stuck")).steps
+  steps = (working.of(problem_of(653, :minus, 128), :right) else panic("it got stuck")).steps
   sheet = Sheet.around(steps)
   window = Window { columns: sheet.columns(), rows: sheet.rows }
   (count, crossed_out, small, written, looked_at) = each(

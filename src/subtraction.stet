@@ -1,5 +1,5 @@
 // Column subtraction, in which a column that's too small borrows from the top number's next one.
-import ./habit { Habit }
+import ./method { Method }
 import ./number { Digit, Number, digit_at, unit, value, value_below }
 
 // `top` is what the column holds now, after any borrowing.
@@ -31,11 +31,11 @@ pub spec fn answer_width(moves: [Move]) -> Int {
 }
 
 // Returns none if the method gets stuck, as when there's nothing left to borrow from.
-pub fn work(top: Number, bottom: Number, habit: Habit?) -> Work? {
+pub fn work(top: Number, bottom: Number, method: Method) -> Work? {
   claim terminates
   claim never panics
-  claim if habit is none { (result is none) == (top.value() < bottom.value()) }
-  claim if habit is none and result is some(done) {
+  claim if method is :right { (result is none) == (top.value() < bottom.value()) }
+  claim if method is :right and result is some(done) {
     done.difference.value() == top.value() - bottom.value()
   }
 
@@ -50,30 +50,30 @@ pub fn work(top: Number, bottom: Number, habit: Habit?) -> Work? {
 
   for place in 0..width {
     invariant place <= digits.size == answer_width(moves)
-    invariant tops.size == width and if habit is none { digits.size == place }
-    invariant if habit is none {
+    invariant tops.size == width and if method is :right { digits.size == place }
+    invariant if method is :right {
       every i in place..width { 0 <= tops[i] <= 9 }
     }
 
-    invariant if habit is none { value(tops) == top.value() }
-    invariant if habit is none {
+    invariant if method is :right { value(tops) == top.value() }
+    invariant if method is :right {
       value(digits) == value_below(tops, place) - value_below(bottom.digits, place)
     }
 
     var column = Column { place, top: tops[place], bottom: digit_at(bottom.digits, place) }
     if column.top < column.bottom {
       moves.push(:too_small(column))
-      if instead_of_borrowing(column, habit) is some((move, digit)) {
+      if instead_of_borrowing(column, method) is some((move, digit)) {
         moves.push(move)
         digits.push(digit)
         continue
       }
 
       spec before = tops
-      if not borrow(edit tops, place, habit, edit moves) {
+      if not borrow(edit tops, place, method, edit moves) {
         proof number.below_one_unit(digits, place)
         proof number.grows_leftward(bottom.digits, place + 1, width)
-        prove if habit is none { value(tops) == value_below(tops, place + 1) } by {
+        prove if method is :right { value(tops) == value_below(tops, place + 1) } by {
           number.only_zeros_between(tops, place + 1, width)
         }
 
@@ -81,7 +81,7 @@ pub fn work(top: Number, bottom: Number, habit: Habit?) -> Work? {
       }
 
       // A borrow leaves alone the columns that have already been worked.
-      prove if habit is none { value_below(tops, place) == value_below(before, place) }
+      prove if method is :right { value_below(tops, place) == value_below(before, place) }
 
       column.top = tops[place]
     }
@@ -102,51 +102,53 @@ pub fn work(top: Number, bottom: Number, habit: Habit?) -> Work? {
 }
 
 // What a habit writes under a column that's too small, if it doesn't borrow there.
-fn instead_of_borrowing(column: Column, habit: Habit?) -> (Move, Digit)? {
+fn instead_of_borrowing(column: Column, method: Method) -> (Move, Digit)? {
   require 0 <= column.top < column.bottom
 
   gap = Digit(column.bottom - column.top)
-  match try habit {
-    :smaller_from_larger => (:take_upside_down(column, gap), gap)
-    :zero_minus_n_is_n if column.top == 0 => (:take_upside_down(column, gap), gap)
-    :zero_if_too_small => (:give_up(column), 0)
-    :zero_minus_n_is_zero if column.top == 0 => (:give_up(column), 0)
-    else => none
+  if method.has(:smaller_from_larger) or (method.has(:zero_minus_n_is_n) and column.top == 0) {
+    return (:take_upside_down(column, gap), gap)
   }
+
+  if method.has(:zero_if_too_small) or (method.has(:zero_minus_n_is_zero) and column.top == 0) {
+    return (:give_up(column), 0)
+  }
+
+  none
 }
 
 // Adds ten to the column at `place`. Returns false if no column can lend.
-fn borrow(edit tops: List<Int>, place: Size, habit: Habit?, edit moves: List<Move>) -> Bool {
+fn borrow(edit tops: List<Int>, place: Size, method: Method, edit moves: List<Move>) -> Bool {
   proved require place < tops.size and every i in place..tops.size { 0 <= tops[i] <= 10 }
   claim tops.size == (old tops).size
   claim answer_width(moves) == answer_width(old moves)
   claim 0 <= tops[place] <= 20 and every i in place + 1..tops.size { 0 <= tops[i] <= 10 }
   claim if result { tops[place] == (old tops)[place] + 10 }
-  claim if habit is none and not result {
+  claim if method is :right and not result {
     tops == old tops and every i in place + 1..tops.size { tops[i] == 0 }
   }
 
-  claim if habit is none and result {
+  claim if method is :right and result {
     value(tops) == value(old tops) and every i in 0..place { tops[i] == (old tops)[i] }
   }
 
-  claim if habit is none and (every i in place..tops.size { 0 <= (old tops)[i] <= 9 }) {
+  claim if method is :right and (every i in place..tops.size { 0 <= (old tops)[i] <= 9 }) {
     every i in place + 1..tops.size { 0 <= tops[i] <= 9 }
   }
 
   next = place + 1
-  if habit == :borrows_for_free or (habit == :stops_at_zero and tops.get(next) == 0) {
+  if method.has(:borrows_for_free) or (method.has(:stops_at_zero) and tops.get(next) == 0) {
     moves.push(:rewrite_for_free(add(edit tops, place, 10)))
     return true
   }
 
   lender = next + (tops[next..].find_where(top => top != 0) else return false)
-  if habit == :jumps_over_zeros {
+  if method.has(:jumps_over_zeros) {
     moves.push(:borrow(add(edit tops, lender, -1), add(edit tops, place, 10)))
     return true
   }
 
-  if habit == :zeros_to_nines and lender > next {
+  if method.has(:zeros_to_nines) and lender > next {
     for zero in reverse next..lender { moves.push(:rewrite_for_free(add(edit tops, zero, 9))) }
 
     moves.push(:rewrite_for_free(add(edit tops, place, 10)))
@@ -157,7 +159,7 @@ fn borrow(edit tops: List<Int>, place: Size, habit: Habit?, edit moves: List<Mov
   for to in reverse place..lender {
     invariant every i in 0..to { tops[i] == (old tops)[i] }
     invariant 1 <= tops[to] <= 20 and every i in place + 1..tops.size { 0 <= tops[i] <= 10 }
-    invariant if habit is none {
+    invariant if method is :right {
       every i in 0..tops.size {
         tops[i]
           == (old tops)[i]
@@ -166,7 +168,7 @@ fn borrow(edit tops: List<Int>, place: Size, habit: Habit?, edit moves: List<Mov
       }
     }
 
-    if habit == :zeros_to_tens and to + 1 < lender {
+    if method.has(:zeros_to_tens) and to + 1 < lender {
       moves.push(:rewrite_for_free(add(edit tops, to, 10)))
     } else {
       moves.push(:borrow(add(edit tops, to + 1, -1), add(edit tops, to, 10)))

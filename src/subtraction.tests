@@ -1,8 +1,9 @@
-import ./helpers { all_methods, drawn_pairs, number_of }
+import ./habit { Habit }
+import ./helpers { all_methods, drawn_pairs, method_of, number_of }
 import ./plain_model
 
 fn answer(top: Int, bottom: Int, habit: Habit?) -> Text? {
-  work(number_of(top), number_of(bottom), habit).map(done => "{done.difference}")
+  work(number_of(top), number_of(bottom), method_of(habit)).map(done => "{done.difference}")
 }
 
 test "the right method gives the difference, if there is one" (top: u32, bottom: u32) {
@@ -11,7 +12,7 @@ test "the right method gives the difference, if there is one" (top: u32, bottom:
 }
 
 test "a borrow is handed down across a zero" {
-  done = work(number_of(503), number_of(8), none) else panic("it got stuck")
+  done = work(number_of(503), number_of(8), :right) else panic("it got stuck")
   expect done.moves[..4] == [
     :too_small(Column { place: 0, top: 3, bottom: 8 }),
     :borrow(Rewrite { place: 2, was: 5, now: 4 }, Rewrite { place: 1, was: 0, now: 10 }),
@@ -70,10 +71,11 @@ test "a habit can get stuck" {
   expect answer(1000, 999, :jumps_over_zeros) is none  // The 1 can lend only once.
 }
 
-fn check_against_model(top: Int, bottom: Int, habits: [Habit?]) {
-  for habit in habits {
-    expected = plain_model.difference(top, bottom, habit).map(n => "{n}")
-    expect (top, bottom, habit, answer(top, bottom, habit)) == (top, bottom, habit, expected)
+fn check_against_model(top: Int, bottom: Int, methods: [Method]) {
+  for method in methods {
+    given = work(number_of(top), number_of(bottom), method).map(done => "{done.difference}")
+    expected = plain_model.difference(top, bottom, plain_model.habits_of(method)).map(n => "{n}")
+    expect (top, bottom, method, given) == (top, bottom, method, expected)
   }
 }
 
@@ -98,7 +100,8 @@ test "a habit only gets stuck if it can use up the columns that could lend" (see
 test "unless a 10 is written whole, leaving 0s as 10s and stopping at a 0 agree" (seed: u64) {
   for (a, b) in drawn_pairs(seed, 50) {
     (top, bottom) = (max(a, b), min(a, b))
-    done = work(number_of(top), number_of(bottom), :zeros_to_tens) else panic("it got stuck")
+    done =
+      work(number_of(top), number_of(bottom), :single(:zeros_to_tens)) else panic("it got stuck")
     if done.moves.any(move => move is :write_ten(_)) { continue }
 
     expect answer(top, bottom, :stops_at_zero) == "{done.difference}"

@@ -1,10 +1,12 @@
 import ./habit { Habit }
-import ./helpers { different_workings, drawn_pairs, entry_of, picture, problem_of }
+import ./helpers { different_workings, drawn_pairs, entry_of, method_of, picture, problem_of }
+import ./method { Method }
 import ./pencil { Page, read_words, squares_read }
 
 fn steps_of(question: Str, habit: Habit?) -> List<Step> {
   problem = entry_of("{question} = 0").problem
-  :subtraction(done) = (problem.work(habit) else panic("it got stuck")) else panic("it isn't one")
+  method = method_of(habit)
+  :subtraction(done) = (problem.work(method) else panic("it got stuck")) else panic("it isn't one")
   lay_out(problem, done.moves).steps
 }
 
@@ -75,7 +77,7 @@ test "columns past the millions are numbered" {
 }
 
 // Follows a working with a pencil. `place` is the column that's being worked.
-type Follower { page: Page, habit: Habit?, place: Int = 0 }
+type Follower { page: Page, method: Method, place: Int = 0 }
 
 fn Follower.above(self, place: Int) -> Int {
   @page.number_at(0, place) else @page.number_at(1, place) else panic("the column is empty")
@@ -89,7 +91,11 @@ fn Follower.rewrite(edit self, column: Int, was: Int, now: Int) {
 
 fn Follower.answer(edit self, column: Int, result: Int) {
   expect column == @place + 1
-  @page.write_number(4, if @habit == :zeros_to_tens { @page.row_length(4) } else { @place }, result)
+  @page.write_number(
+    4,
+    if @method.has(:zeros_to_tens) { @page.row_length(4) } else { @place },
+    result,
+  )
   @place += 1
 }
 
@@ -108,16 +114,17 @@ fn Follower.follow(edit self, step: Step) {
       @answer(column, digit)
     }
     ("column #: # − # = #. write it whole.", [column, a, b, 10]) => {
-      expect (a, b, 10) == (above, below, above - below) and @habit == :zeros_to_tens
+      expect (a, b, 10) == (above, below, above - below) and @method.has(:zeros_to_tens)
       @answer(column, 10)
     }
     ("column #: turn it around instead, # − # = #.", [column, a, b, digit]) => {
       expect (a, b, digit) == (below, above, below - above) and digit <= 9
-      expect @habit is :smaller_from_larger | :zero_minus_n_is_n
+      expect @method.has(:smaller_from_larger) or @method.has(:zero_minus_n_is_n)
       @answer(column, digit)
     }
     ("column #: it can't be done, so write #.", [column, 0]) => {
-      expect above < below and @habit is :zero_if_too_small | :zero_minus_n_is_zero
+      expect above < below
+        and (@method.has(:zero_if_too_small) or @method.has(:zero_minus_n_is_zero))
       @answer(column, 0)
     }
     (
@@ -125,14 +132,16 @@ fn Follower.follow(edit self, step: Step) {
       [lender, had, has, was, now, borrower],
     ) => {
       expect above < below and has == had - 1 and now == was + 10
-      expect lender == borrower + 1 or (lender > borrower and @habit == :jumps_over_zeros)
+      expect lender == borrower + 1 or (lender > borrower and @method.has(:jumps_over_zeros))
       @rewrite(lender, had, has)
       @rewrite(borrower, was, now)
     }
     ("column #: # becomes #, but no other column goes down.", [column, was, now]) => {
       expect above < below
-      expect @habit is :borrows_for_free | :zeros_to_nines | :zeros_to_tens | :stops_at_zero
-      expect now == was + if @habit == :zeros_to_nines and column > @place + 1 { 9 } else { 10 }
+      expect [Habit.borrows_for_free, :zeros_to_nines, :zeros_to_tens, :stops_at_zero].any(
+        habit => @method.has(habit)
+      )
+      expect now == was + if @method.has(:zeros_to_nines) and column > @place + 1 { 9 } else { 10 }
       @rewrite(column, was, now)
     }
     else => panic("these words aren't known: {step.words}")
@@ -143,8 +152,8 @@ test "each method's words are true of the paper, and its borrows are written as 
   seed: u64,
 ) {
   for (a, b) in drawn_pairs(seed, 3) {
-    for (habit, steps) in different_workings(problem_of(a, :minus, b)) {
-      var follower = Follower { page: Page.stacked(max(a, b), "−", min(a, b)), habit }
+    for (method, steps) in different_workings(problem_of(a, :minus, b)) {
+      var follower = Follower { page: Page.stacked(max(a, b), "−", min(a, b)), method }
       for at in 0..steps.size - 1 {
         if at > 0 { follower.follow(steps[at]) }
         expect follower.page.differences(steps[..at + 1]) == []

@@ -34,7 +34,7 @@ test "a line that can't be worked is refused, with the reason" {
 
 test "the answers of the right methods read back" (a: u32, b: u16, operator: Operator) {
   (problem, _) = read("{Int(a) + b + 1} {operator.sign} {Int(b) + 1} = 0")
-  right = problem.answer(none) else panic("it got stuck")
+  right = problem.answer(:right) else panic("it got stuck")
   (same, written) = read("{problem} = {right}")
   expect (same, written.answer(), "{written}") == (problem, right, "{right}")
 }

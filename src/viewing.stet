@@ -1,6 +1,6 @@
 // One problem that's being watched, and the habit that it's compared with.
 import ./diagnosis { Entry, Finding }
-import ./habit { Habit }
+import ./method { Method }
 import ./paper { Step }
 import ./problem { Problem }
 import ./replay { Replay }
@@ -26,10 +26,10 @@ pub type Viewing {
 
 // The replay has the problem's right working, and beside it the habit's, or else nothing.
 pub spec fn is_replay_of(replay: Replay, problem: Problem, finding: Finding?) -> Bool {
-  working.of(problem, none) is some(right)
+  working.of(problem, :right) is some(right)
     and replay.right.value == right.steps
     and if finding is some(found) {
-      working.of(problem, found.habit) is some(wrong) and replay.wrong.value == wrong.steps
+      working.of(problem, :single(found.habit)) is some(wrong) and replay.wrong.value == wrong.steps
     } else {
       replay.wrong.is_empty()
     }
@@ -117,12 +117,17 @@ pub fn Viewing.choose_next(edit self) {
 fn prepare(problem: Problem, finding: Finding?) -> (Replay, Sheet) {
   claim is_replay_of(result.0, problem, finding) and result.0.at == 0
 
-  right = steps_of(problem, none)
-  wrong: List<Step> = if finding is some(found) { steps_of(problem, found.habit) } else { [] }
+  right = steps_of(problem, :right)
+  wrong: List<Step> = if finding is some(found) {
+    steps_of(problem, :single(found.habit))
+  } else {
+    []
+  }
+
   sheet = Sheet.around(right, wrong)
   (Replay(right, wrong), sheet)
 }
 
-fn steps_of(problem: Problem, habit: Habit?) -> List<Step> {
-  (working.of(problem, habit) else panic("a method that gave an answer isn't stuck")).steps
+fn steps_of(problem: Problem, method: Method) -> List<Step> {
+  (working.of(problem, method) else panic("a method that gave an answer isn't stuck")).steps
 }

@@ -1,28 +1,28 @@
 // The whole working of any problem, from writing it down to reading off the answer.
 import ./division_steps
-import ./habit { Habit }
+import ./method { Method }
 import ./multiplication_steps
 import ./paper { Mark, Step, Working }
 import ./problem { Answer, Problem }
 import ./subtraction_steps
 
-// Returns none if the habit gets stuck.
-pub fn of(problem: Problem, habit: Habit?) -> Working? {
-  claim (result is none) == (problem.answer(habit) is none)
+// Returns none if the method gets stuck.
+pub fn of(problem: Problem, method: Method) -> Working? {
+  claim (result is none) == (problem.answer(method) is none)
   claim if result is some(done) { not done.steps.is_empty() }
 
-  work = try problem.work(habit)
+  work = try problem.work(method)
   var working = match work {
     :subtraction(done) => subtraction_steps.lay_out(problem, done.moves)
-    :multiplication(done) => multiplication_steps.lay_out(problem, done.moves, habit)
+    :multiplication(done) => multiplication_steps.lay_out(problem, done.moves, method)
     :division(done) => division_steps.lay_out(problem, done.moves)
   }
 
-  working.steps.push(conclusion(working, problem, work.answer(), habit))
+  working.steps.push(conclusion(working, problem, work.answer(), method))
   working
 }
 
-fn conclusion(working: Working, problem: Problem, answer: Answer, habit: Habit?) -> Step {
+fn conclusion(working: Working, problem: Problem, answer: Answer, method: Method) -> Step {
   answer_marks = paper.after(working.steps)
     .values()
     .filter(mark => mark.spot.row == working.answer_row)
@@ -31,7 +31,7 @@ fn conclusion(working: Working, problem: Problem, answer: Answer, habit: Habit?)
   preface = if front_zeros > 0 { "A 0 at the front isn't needed. " } else { "" }
   Step {
     words: preface
-      + if habit is none { "So {problem} = {answer}." } else { "That gives {answer}." },
+      + if method is :right { "So {problem} = {answer}." } else { "That gives {answer}." },
     marks: answer_marks[..front_zeros].map(mark => Mark { ..mark, ink: :crossed_out }),
     reads: paper.spots(answer_marks[front_zeros..]),
   }

@@ -1,4 +1,4 @@
-import ./helpers { different_workings, drawn_questions, problem_of }
+import ./helpers { all_methods, different_workings, drawn_questions, problem_of }
 import ./plain_model { worth }
 import ./problem { Operator }
 
@@ -22,14 +22,14 @@ fn row_value(steps: [Step], row: Size) -> i128 {
   total
 }
 
-fn right_working(problem: Problem) -> Working { of(problem, none) else panic("it got stuck") }
+fn right_working(problem: Problem) -> Working { of(problem, :right) else panic("it got stuck") }
 
 test "the paper shows the answer that a method gives" (a: u32, b: u16, operator: Operator) {
   problem = problem_of(a, operator, b)
-  for habit in [none] + Habit.all.map(each => some(each)) {
-    working = of(problem, habit) else continue
+  for method in all_methods() {
+    working = of(problem, method) else continue
     shown = row_marks(working.steps, working.answer_row).map(mark => mark.text).join("")
-    expect shown.replace("r", " r ") == "{problem.answer(habit) else panic("it got stuck")}"
+    expect shown.replace("r", " r ") == "{problem.answer(method) else panic("it got stuck")}"
   }
 }
 
@@ -107,8 +107,8 @@ test "no method writes over a digit, except to cross it out or to change a small
 test "each method's last step reads off its answer, and only crosses out zeros" (seed: u64) {
   for question in drawn_questions(seed, 2) {
     problem = problem_of(question.first, question.operator, question.second)
-    for (habit, steps) in different_workings(problem) {
-      answer = question.answer(habit) else panic("the model got stuck")
+    for (method, steps) in different_workings(problem) {
+      answer = question.answer(method) else panic("the model got stuck")
       (last, before) = (steps[steps.size - 1], paper.after(steps[..steps.size - 1]))
       expect last.reads.map(spot => before.get(spot)?.text else " ").join("")
         == answer.replace(" ", "")
@@ -118,7 +118,7 @@ test "each method's last step reads off its answer, and only crosses out zeros" 
       }
 
       preface = if last.marks.is_empty() { "" } else { "A 0 at the front isn't needed. " }
-      ending = if habit is none { "So {problem} = {answer}." } else { "That gives {answer}." }
+      ending = if method is :right { "So {problem} = {answer}." } else { "That gives {answer}." }
       expect last.words == preface + ending
     }
   }
