@@ -1,11 +1,36 @@
-// The ways in which a problem can be worked.
+// The ways in which a problem can be worked: rightly, with one habit, or with two at once.
 import ./habit { Habit }
 
-pub type Method = right | single(Habit)
+pub type Method = right | single(Habit) | pair(Pair)
+
+// The habits are in the order of habit.stet, so there's only one way to name each pair.
+pub type Pair { pub readonly first: Habit, pub readonly second: Habit }
+  claim can_pair(@first, @second)
+
+pub fn can_pair(first: Habit, second: Habit) -> Bool {
+  Int(first) < Int(second) and first.operator() == second.operator() and not first.rivals(second)
+}
+
+pub fn Pair.new(first: Habit, second: Habit) -> Pair? {
+  if can_pair(first, second) { Pair { first, second } } else { none }
+}
 
 pub fn Method.has(self, habit: Habit) -> Bool {
   match self {
     :right => false
     :single(only) => habit == only
+    :pair(pair) => habit == pair.first or habit == pair.second
   }
+}
+
+// The right method, then each habit, and then each pair, by its first habit and then its second.
+pub fn Method.all() -> List<Method> {
+  var methods = [Method.right] + Habit.all.map(habit => Method.single(habit))
+  for first in Habit.all {
+    for second in Habit.all {
+      if Pair(first, second) is some(pair) { methods.push(:pair(pair)) }
+    }
+  }
+
+  methods
 }

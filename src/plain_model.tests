@@ -1,7 +1,7 @@
 // What each method answers, worked out on plain integers, with no moves or paper. It shares only
 // the names of habits, methods and operators with the program, so that one slip can't change both.
 import ./habit { Habit }
-import ./method { Method }
+import ./method { Method, Pair }
 import ./problem { Operator }
 
 pub data Question { first: Int, operator: Operator, second: Int }
@@ -36,7 +36,54 @@ pub fn habits_of(method: Method) -> List<Habit> {
   match method {
     :right => []
     :single(habit) => [habit]
+    :pair(pair) => [pair.first, pair.second]
   }
+}
+
+// Each operation's habits, in groups. A pair takes its habits from two groups of one operation.
+const groups: List<List<List<Habit>>> = [
+  [
+    [:smaller_from_larger, :zero_if_too_small],
+    [:borrows_for_free],
+    [:zero_minus_n_is_n, :zero_minus_n_is_zero],
+    [:zeros_to_nines, :zeros_to_tens, :jumps_over_zeros, :stops_at_zero],
+  ],
+  [
+    [:forgets_carry, :adds_carry_first, :never_carries, :carries_wrong_digit],
+    [:times_zero_is_n],
+    [:no_placeholder],
+    [:column_by_column, :ones_digit_only],
+    [:adds_without_carry],
+  ],
+  [
+    [:skips_zeros],
+    [:skips_last_zero],
+    [:drops_remainder],
+    [:forgets_leftovers],
+    [:divides_each_digit],
+    [:writes_backwards],
+  ],
+]
+
+// The right method, then each habit, and then each pair.
+pub fn methods() -> List<Method> {
+  var pairs = List<(Habit, Habit)>()
+  for operation in groups {
+    habits = operation.flat_map(group => copy group)
+    for group in operation {
+      for first in group {
+        for second in habits {
+          if Int(first) < Int(second) and not group.has(second) { pairs.push((first, second)) }
+        }
+      }
+    }
+  }
+
+  [Method.right]
+    + Habit.all.map(habit => Method.single(habit))
+    + pairs
+      .sorted_by(((first, second)) => (Int(first), Int(second)))
+      .map(((first, second)) => Method.pair(Pair(first, second) else panic("it's no pair")))
 }
 
 // The answer as it's shown, or none if the method gets stuck.
