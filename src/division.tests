@@ -53,7 +53,7 @@ test "no habit panics" (dividend: u64, less_one: u16, habit: Habit) {
 
 test "each method gives the plain model's quotient and remainder" (seed: u64) {
   for (a, b) in drawn_divisions(seed, 8) {
-    for method in all_methods() {
+    for method in all_methods(:divided_by) {
       done = work(number_of(a), number_of(b), method)
       (quotient, left) = plain_model.quotient_and_remainder(a, b, plain_model.habits_of(method))
       expect (a, b, method, "{done.quotient} r {done.remainder}")

@@ -2,7 +2,7 @@ import random
 import ./app
 import ./diagnosis { Entry }
 import ./habit { Habit }
-import ./method { Method }
+import ./method { Method, Pair }
 import ./number { Number }
 import ./paper { Step }
 import ./plain_model { Question }
@@ -76,18 +76,24 @@ fn drawn_number(edit rng: random.Rng, longest: Size = 8) -> Int {
   drawn
 }
 
-pub fn method_of(habit: Habit?) -> Method {
-  if habit is some(only) { :single(only) } else { :right }
+pub fn method_of(habit: Habit?, other: Habit? = none) -> Method {
+  first = habit else return :right
+  second = other else return :single(first)
+  :pair(Pair(first, second) else panic("{first} and {second} make no pair"))
 }
 
-// The right method, and then each habit.
-pub fn all_methods() -> List<Method> { [Method.right] + Habit.all.map(habit => method_of(habit)) }
+// The right method, each habit of any operation, and this one's pairs, if they can be worked yet.
+pub fn all_methods(operator: Operator) -> List<Method> {
+  plain_model.methods().filter(method => {
+    method is not :pair(pair) or (pair.first.operator() == operator and operator == :minus)
+  })
+}
 
 // The right working's steps, and those of each method that changes any of them and doesn't get
 // stuck.
 pub fn different_workings(problem: Problem) -> List<(Method, List<Step>)> {
   var found = List<(Method, List<Step>)>()
-  for method in all_methods() {
+  for method in all_methods(problem.operator) {
     done = working.of(problem, method) else continue
     if method is :right or done.steps != found[0].1 { found.push((method, done.steps)) }
   }

@@ -58,7 +58,7 @@ test "no habit panics" (top: u64, bottom: u64, habit: Habit) {
 
 test "each method gives the plain model's product" (seed: u64) {
   for (top, bottom) in drawn_pairs(seed, 10) {
-    for method in all_methods() {
+    for method in all_methods(:times) {
       given = "{work(number_of(top), number_of(bottom), method).product}"
       expected = "{plain_model.product(top, bottom, plain_model.habits_of(method))}"
       expect (top, bottom, method, given) == (top, bottom, method, expected)

@@ -40,13 +40,20 @@ pub fn habits_of(method: Method) -> List<Habit> {
   }
 }
 
+const about_borrowing_from_zeros: List<Habit> = [
+  :zeros_to_nines,
+  :zeros_to_tens,
+  :jumps_over_zeros,
+  :stops_at_zero,
+]
+
 // Each operation's habits, in groups. A pair takes its habits from two groups of one operation.
 const groups: List<List<List<Habit>>> = [
   [
     [:smaller_from_larger, :zero_if_too_small],
     [:borrows_for_free],
     [:zero_minus_n_is_n, :zero_minus_n_is_zero],
-    [:zeros_to_nines, :zeros_to_tens, :jumps_over_zeros, :stops_at_zero],
+    about_borrowing_from_zeros,
   ],
   [
     [:forgets_carry, :adds_carry_first, :never_carries, :carries_wrong_digit],
@@ -128,7 +135,9 @@ pub fn difference(top: Int, bottom: Int, habits: [Habit]) -> i128? {
     } else if habits.has(:zero_if_too_small) {
       (0, 0)
     } else {
-      (above + 10 - below, if habits.has(:borrows_for_free) { 0 } else { 1 })
+      is_next_zero = place + 1 < length(top) and digit(top, place + 1) <= unpaid
+      meets_zero = is_next_zero and habits.any(habit => about_borrowing_from_zeros.has(habit))
+      (above + 10 - below, if habits.has(:borrows_for_free) and not meets_zero { 0 } else { 1 })
     }
 
     answer = "{written}{answer}"  // Even a 10 is written whole.

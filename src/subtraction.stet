@@ -106,14 +106,14 @@ fn instead_of_borrowing(column: Column, method: Method) -> (Move, Digit)? {
   require 0 <= column.top < column.bottom
 
   gap = Digit(column.bottom - column.top)
-  if method.has(:smaller_from_larger) or (method.has(:zero_minus_n_is_n) and column.top == 0) {
-    return (:take_upside_down(column, gap), gap)
-  }
+  upside_down: (Move, Digit) = (:take_upside_down(column, gap), gap)
+  zero: (Move, Digit) = (:give_up(column), 0)
 
-  if method.has(:zero_if_too_small) or (method.has(:zero_minus_n_is_zero) and column.top == 0) {
-    return (:give_up(column), 0)
-  }
-
+  // In a pair, a habit about a 0 on top goes first.
+  if column.top == 0 and method.has(:zero_minus_n_is_n) { return upside_down }
+  if column.top == 0 and method.has(:zero_minus_n_is_zero) { return zero }
+  if method.has(:smaller_from_larger) { return upside_down }
+  if method.has(:zero_if_too_small) { return zero }
   none
 }
 
@@ -137,7 +137,7 @@ fn borrow(edit tops: List<Int>, place: Size, method: Method, edit moves: List<Mo
   }
 
   next = place + 1
-  if method.has(:borrows_for_free) or (method.has(:stops_at_zero) and tops.get(next) == 0) {
+  if is_free(method, is_next_zero: tops.get(next) == 0) {
     moves.push(:rewrite_for_free(add(edit tops, place, 10)))
     return true
   }
@@ -176,6 +176,16 @@ fn borrow(edit tops: List<Int>, place: Size, method: Method, edit moves: List<Mo
   }
 
   true
+}
+
+// Whether a column gets its ten from nowhere. In a pair, a habit about borrowing from or across 0s
+// goes before borrowing without reducing.
+fn is_free(method: Method, is_next_zero: Bool) -> Bool {
+  crosses_zeros =
+    method.has(:zeros_to_nines) or method.has(:zeros_to_tens) or method.has(:jumps_over_zeros)
+  if is_next_zero and method.has(:stops_at_zero) { return true }
+  if is_next_zero and crosses_zeros { return false }
+  method.has(:borrows_for_free)
 }
 
 fn add(edit tops: List<Int>, place: Size, amount: Int) -> Rewrite {

@@ -2,8 +2,8 @@ import ./habit { Habit }
 import ./helpers { all_methods, drawn_pairs, method_of, number_of }
 import ./plain_model
 
-fn answer(top: Int, bottom: Int, habit: Habit?) -> Text? {
-  work(number_of(top), number_of(bottom), method_of(habit)).map(done => "{done.difference}")
+fn answer(top: Int, bottom: Int, habit: Habit?, other: Habit? = none) -> Text? {
+  work(number_of(top), number_of(bottom), method_of(habit, other)).map(done => "{done.difference}")
 }
 
 test "the right method gives the difference, if there is one" (top: u32, bottom: u32) {
@@ -71,6 +71,29 @@ test "a habit can get stuck" {
   expect answer(1000, 999, :jumps_over_zeros) is none  // The 1 can lend only once.
 }
 
+// The pairs' answers were worked by hand too.
+test "a habit about a 0 on top goes before one that avoids borrowing" {
+  expect answer(702, 368, :smaller_from_larger, :zero_minus_n_is_zero) == "406"
+  expect answer(702, 368, :zero_if_too_small, :zero_minus_n_is_n) == "460"
+}
+
+test "there's only a borrow if neither of those applies" {
+  expect answer(702, 368, :smaller_from_larger, :borrows_for_free) == "466"
+  expect answer(702, 368, :borrows_for_free, :zero_minus_n_is_n) == "464"
+  expect answer(702, 368, :zero_minus_n_is_zero, :jumps_over_zeros) == "304"
+}
+
+test "at a 0, a habit about borrowing from it goes before borrowing without reducing" {
+  expect answer(5203, 1768, :borrows_for_free, :zeros_to_nines) == "4535"
+  expect answer(5203, 1768, :borrows_for_free, each(:zeros_to_tens, :jumps_over_zeros)) == "4445"
+  expect answer(5203, 1768, :borrows_for_free, :stops_at_zero) == "4545"
+}
+
+test "a pair can get stuck, but borrowing without reducing needs no column to lend" {
+  expect answer(1000, 999, :borrows_for_free, :jumps_over_zeros) is none
+  expect answer(3000, 2099, :borrows_for_free, :jumps_over_zeros) == "9011"
+}
+
 fn check_against_model(top: Int, bottom: Int, methods: [Method]) {
   for method in methods {
     given = work(number_of(top), number_of(bottom), method).map(done => "{done.difference}")
@@ -80,20 +103,24 @@ fn check_against_model(top: Int, bottom: Int, methods: [Method]) {
 }
 
 test "each method gives the plain model's difference" (seed: u64) {
-  for (a, b) in drawn_pairs(seed, 20) { check_against_model(max(a, b), min(a, b), all_methods()) }
+  methods = all_methods(:minus)
+  for (a, b) in drawn_pairs(seed, 20) { check_against_model(max(a, b), min(a, b), methods) }
 }
 
 test "each method gives the plain model's difference, for any four digits from 0, 1 and 7" {
   numbers = List.filled_by(7778, n => n).filter(n => "{n}".bytes.all(digit => "017".has(digit)))
+  methods = all_methods(:minus)
   for at, top in numbers {
-    for bottom in numbers[..at + 1] { check_against_model(top, bottom, all_methods()) }
+    for bottom in numbers[..at + 1] { check_against_model(top, bottom, methods) }
   }
 }
 
-test "a habit only gets stuck if it can use up the columns that could lend" (seed: u64) {
+test "a method only gets stuck if it can use up the columns that could lend" (seed: u64) {
+  methods = all_methods(:minus)
   for (a, b) in drawn_pairs(seed, 20) {
-    stuck = Habit.all.filter(habit => answer(max(a, b), min(a, b), habit) is none)
-    expect (a, b, stuck.filter(habit => habit != :jumps_over_zeros)) == (a, b, [])
+    (top, bottom) = (number_of(max(a, b)), number_of(min(a, b)))
+    stuck = methods.filter(method => work(top, bottom, method) is none)
+    expect (a, b, stuck.filter(method => not method.has(:jumps_over_zeros))) == (a, b, [])
   }
 }
 

@@ -26,7 +26,7 @@ fn right_working(problem: Problem) -> Working { of(problem, :right) else panic("
 
 test "the paper shows the answer that a method gives" (a: u32, b: u16, operator: Operator) {
   problem = problem_of(a, operator, b)
-  for method in all_methods() {
+  for method in all_methods(operator) {
     working = of(problem, method) else continue
     shown = row_marks(working.steps, working.answer_row).map(mark => mark.text).join("")
     expect shown.replace("r", " r ") == "{problem.answer(method) else panic("it got stuck")}"
