@@ -85,7 +85,7 @@ pub fn method_of(habit: Habit?, other: Habit? = none) -> Method {
 // The right method, each habit of any operation, and this one's pairs, if they can be worked yet.
 pub fn all_methods(operator: Operator) -> List<Method> {
   plain_model.methods().filter(method => {
-    method is not :pair(pair) or (pair.first.operator() == operator and operator == :minus)
+    method is not :pair(pair) or (pair.first.operator() == operator and operator != :divided_by)
   })
 }
 

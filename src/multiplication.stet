@@ -103,10 +103,12 @@ fn multiply_row(
 fn factor(of: Number, place: Size) -> Factor { Factor { place, digit: of.digits[place] } }
 
 fn column_product(top: Digit, by: Digit, carry: Size, method: Method) -> Size {
-  if method.has(:forgets_carry) { return top * by }
-  if method.has(:adds_carry_first) { return (top + carry) * by }
-  if method.has(:times_zero_is_n) and (top == 0 or by == 0) { return max(top, by) + carry }
-  top * by + carry
+  if method.has(:adds_carry_first) { return times(top + carry, by, method) }
+  times(top, by, method) + if method.has(:forgets_carry) { 0 } else { carry }
+}
+
+fn times(top: Size, by: Digit, method: Method) -> Size {
+  if method.has(:times_zero_is_n) and (top == 0 or by == 0) { max(top, by) } else { top * by }
 }
 
 fn add_rows(rows: [Row], method: Method, edit moves: List<Move>) -> List<Digit> {

@@ -2,8 +2,8 @@ import ./habit { Habit }
 import ./helpers { all_methods, drawn_pairs, method_of, number_of }
 import ./plain_model
 
-fn answer(top: Int, bottom: Int, habit: Habit?) -> Text {
-  "{work(number_of(top), number_of(bottom), method_of(habit)).product}"
+fn answer(top: Int, bottom: Int, habit: Habit?, other: Habit? = none) -> Text {
+  "{work(number_of(top), number_of(bottom), method_of(habit, other)).product}"
 }
 
 test "the right method gives the product" (top: u32, bottom: u32) {
@@ -50,6 +50,21 @@ test "a child who forgets to carry when adding still writes all of the last colu
 test "column by column, the shorter number's first digit is used again" {
   expect answer(524, 34, :column_by_column) == "1576"
   expect answer(34, 524, :column_by_column) == "1576"
+}
+
+test "each habit of a pair is followed wherever it applies" {
+  expect answer(47, 36, :forgets_carry, :no_placeholder) == "363"       // 242 + 121
+  expect answer(47, 36, :no_placeholder, :adds_without_carry) == "323"  // 282 + 141
+  expect answer(99, 19, :never_carries, :adds_without_carry) == "8071"  // 8181 + 990
+  expect answer(47, 36, :forgets_carry, :ones_digit_only) == "242"
+  expect answer(47, 36, :never_carries, :column_by_column) == "1242"
+  expect answer(47, 36, :carries_wrong_digit, :column_by_column) == "144"
+  expect answer(308, 3, :forgets_carry, :times_zero_is_n) == "934"
+}
+
+test "a 0 that the carry has been added to is no longer a 0" {
+  expect answer(10107, 3, :adds_carry_first, :times_zero_is_n) == "33361"
+  expect answer(58, 107, :adds_carry_first, :times_zero_is_n) == "7086"  // 706 + 580 + 5800
 }
 
 test "no habit panics" (top: u64, bottom: u64, habit: Habit) {

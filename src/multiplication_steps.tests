@@ -3,9 +3,9 @@ import ./helpers { different_workings, drawn_pairs, entry_of, method_of, picture
 import ./pencil { Page, read_words, squares_read }
 import ./plain_model
 
-fn steps_of(question: Str, habit: Habit?) -> List<Step> {
+fn steps_of(question: Str, habit: Habit?, other: Habit? = none) -> List<Step> {
   problem = entry_of("{question} = 0").problem
-  method = method_of(habit)
+  method = method_of(habit, other)
   :multiplication(done) =
     (problem.work(method) else panic("it got stuck")) else panic("it isn't one")
   lay_out(problem, done.moves, method).steps
@@ -68,6 +68,21 @@ test "each wrong move is put into words" {
     == "Thousands: there's only 2, and the carried 1 is forgotten. Write 2."
 }
 
+test "both habits of a pair act on one paper, and in one step if they meet there" {
+  expect picture(steps_of("47 x 36", :forgets_carry, :no_placeholder)) == """
+         2
+         4 7
+       × 3 6
+      ──────
+       2 4 2
+     + 1 2 1
+    ────────
+       3 6 3
+    """
+  expect steps_of("308 x 3", :forgets_carry, :times_zero_is_n)[2].words
+    == "3 × 0 = 3, and the carried 2 is forgotten. Write 3."
+}
+
 // Follows a working with a pencil. It's at column `place` of the top number or of the sum, and
 // writes in `row`. `rows` lists those that have been begun for a digit of the bottom number.
 type Follower { page: Page, method: Method, rows: List<Int> = [], row: Int = 4, place: Int = 0 }
@@ -117,19 +132,24 @@ fn Follower.multiply(edit self, step: Step) {
   expect carry == 0 or squares_read(step)[0] == (0, @place)
   expect squares_read(step)[1..] == [(1, top_place), (2, by_place)]
 
-  // This is the only equation that may be false, since it's the child's mistake.
-  product = if @method.has(:times_zero_is_n) and top * by == 0 { top + by } else { top * by }
+  product = @times(top, by)
   (said, total) = if carry == 0 {
     ("{by} × {top} = {product}.", product)
   } else if @method.has(:adds_carry_first) {
     sum = top + carry
-    ("{top} and the carried {carry} make {sum}, and {by} × {sum} = {by * sum}.", by * sum)
+    whole = @times(sum, by)
+    ("{top} and the carried {carry} make {sum}, and {by} × {sum} = {whole}.", whole)
   } else {
     after_carry("{by} × {top} =", product, carry, forgets: @method.has(:forgets_carry))
   }
 
   written = @write(total, is_last: @place == width - 1, carry_row: 0)
   expect step.words == "{said} {written}"
+}
+
+// This is the only equation that may be false, since it's the child's mistake.
+fn Follower.times(self, a: Int, b: Int) -> Int {
+  if @method.has(:times_zero_is_n) and a * b == 0 { a + b } else { a * b }
 }
 
 fn Follower.sum_width(self) -> Int {

@@ -47,6 +47,13 @@ const about_borrowing_from_zeros: List<Habit> = [
   :stops_at_zero,
 ]
 
+const about_carrying: List<Habit> = [
+  :forgets_carry,
+  :adds_carry_first,
+  :never_carries,
+  :carries_wrong_digit,
+]
+
 // Each operation's habits, in groups. A pair takes its habits from two groups of one operation.
 const groups: List<List<List<Habit>>> = [
   [
@@ -56,7 +63,7 @@ const groups: List<List<List<Habit>>> = [
     about_borrowing_from_zeros,
   ],
   [
-    [:forgets_carry, :adds_carry_first, :never_carries, :carries_wrong_digit],
+    about_carrying,
     [:times_zero_is_n],
     [:no_placeholder],
     [:column_by_column, :ones_digit_only],
@@ -165,7 +172,7 @@ pub fn product(top: Int, bottom: Int, habits: [Habit]) -> i128 {
   if not habits.has(:adds_without_carry) { return rows.sum() }
 
   // The last column has nowhere to carry to, so its whole sum is written.
-  last = length(rows[rows.size - 1]) - 1
+  last = length(rows.max() else panic("there are no rows")) - 1
   var total: i128 = 0
   for place in 0..=last {
     column = rows.sum(row => digit(row, place))
@@ -177,44 +184,43 @@ pub fn product(top: Int, bottom: Int, habits: [Habit]) -> i128 {
 
 // What each row of a long multiplication stands for, going by the columns that it's written in.
 pub fn product_rows(top: Int, bottom: Int, habits: [Habit]) -> List<i128> {
-  match habits {
-    [:ones_digit_only] => [i128(top) * digit(bottom, 0)]
-    [:column_by_column] => {
-      columns = List.filled_by(length(max(top, bottom)), place => {
-        digit_or_first(top, place) * digit_or_first(bottom, place) * worth(place)
-      })
-
-      [columns.sum()]
-    }
-    else => List.filled_by(length(bottom), place => {
-      times_digit(top, digit(bottom, place), habits)
-        * if habits.has(:no_placeholder) { 1 } else { worth(place) }
+  if habits.has(:column_by_column) {
+    columns = List.filled_by(length(max(top, bottom)), place => {
+      (digit_or_first(top, place), digit_or_first(bottom, place))
     })
+
+    return [row_of(columns, habits)]
   }
+
+  List.filled_by(if habits.has(:ones_digit_only) { 1 } else { length(bottom) }, row => {
+    columns = List.filled_by(length(top), place => (digit(top, place), digit(bottom, row)))
+    row_of(columns, habits) * if habits.has(:no_placeholder) { 1 } else { worth(row) }
+  })
 }
 
 fn digit_or_first(n: Int, place: Int) -> Int { digit(n, min(place, length(n) - 1)) }
 
-// Works the ones of `top`, and then writes the rest of the row to the left of them.
-fn times_digit(top: Int, by: Int, habits: [Habit], carry: Int = 0) -> i128 {
-  (rest, ones) = (top / 10, top % 10)
-  total = match habits {
-    [:forgets_carry] | [:never_carries] => ones * by
-    [:adds_carry_first] => (ones + carry) * by
-    [:times_zero_is_n] if ones * by == 0 => ones + by + carry
-    [:times_zero_is_n] | [:carries_wrong_digit] => ones * by + carry
-    else => return i128(top) * by
+// Multiplies the two digits of the first column, and then writes the rest of the row to the left.
+fn row_of(columns: [(Int, Int)], habits: [Habit], carry: Int = 0) -> i128 {
+  if not habits.any(habit => about_carrying.has(habit) or habit == :times_zero_is_n) {
+    return List.filled_by(columns.size, i => columns[i].0 * columns[i].1 * worth(i)).sum()
   }
 
-  if rest == 0 { return total }
+  (top, by) = columns[0]
+  (factor, extra) = if habits.has(:adds_carry_first) { (top + carry, 0) } else { (top, carry) }
+  total = extra
+    + if habits.has(:times_zero_is_n) and factor * by == 0 { factor + by } else { factor * by }
+  if columns.size == 1 { return total }
 
-  (written, carried) = match habits {
-    [:never_carries] => (total, 0)
-    [:carries_wrong_digit] if total > 9 => (total / 10, total % 10)
-    else => (total % 10, total / 10)
+  (written, carried) = if habits.has(:never_carries) {
+    (total, 0)
+  } else if habits.has(:carries_wrong_digit) and total > 9 {
+    (total / 10, total % 10)
+  } else {
+    (total % 10, if habits.has(:forgets_carry) { 0 } else { total / 10 })
   }
 
-  times_digit(rest, by, habits, carried) * worth(length(written)) + written
+  row_of(columns[1..], habits, carried) * worth(length(written)) + written
 }
 
 // Most habits of division only spoil the way that the true answer is written.
