@@ -17,7 +17,7 @@ pub type Move =
   | write_remainder(Number)
   // Only habits make the rest.
   | skip_zero(Round)
-  | write_zero_and_ignore(Round)  // in place of looking further
+  | write_zero_and_ignore(Round, written_at: Size)  // in place of looking further
   | bring_down_alone(place: Size, forgotten: Number)
   | drop_remainder(Number)
 
@@ -27,7 +27,7 @@ pub data Work { moves: List<Move>, front_zeros: Size, quotient: Number, remainde
 // How many digits these moves write on top. Unless that's done backwards, a child may also put a 0
 // over each first digit that the divisor doesn't go into.
 pub spec fn answer_width(moves: [Move], method: Method) -> Int {
-  moves.count(move => move is :divide(_, _) | :write_zero_and_ignore(_))
+  moves.count(move => move is :divide(_, _) | :write_zero_and_ignore(_, _))
     + if method.has(:writes_backwards) { 0 } else { moves.count(move => move is :look_further(_)) }
 }
 
@@ -40,7 +40,7 @@ pub fn work(dividend: Number, divisor: Number, method: Method) -> Work {
       and 0 <= result.remainder.value() < divisor.value()
   }
 
-  claim if method.has(:divides_each_digit) and divisor.digits is [only] {
+  claim if method == :single(:divides_each_digit) and divisor.digits is [only] {
     result.remainder.is_zero()
       and result.quotient.value() == value(dividend.digits.map(digit => digit / only))
   }
@@ -56,6 +56,7 @@ pub fn work(dividend: Number, divisor: Number, method: Method) -> Work {
 
   multiples = times_table(divisor)
   forgets = method.has(:forgets_leftovers) or method.has(:divides_each_digit)
+  is_backwards = method.has(:writes_backwards)
   never_looks_further = method.has(:divides_each_digit) and divisor.digits.size == 1
   var moves = List<Move>(), quotient = List<Digit>(), left = Number([])
   var has_begun = false  // Until something has been subtracted, no digit is brought down.
@@ -68,12 +69,12 @@ pub fn work(dividend: Number, divisor: Number, method: Method) -> Work {
     }
 
     invariant quotient.size
-      == moves.count(move => move is :divide(_, _) | :write_zero_and_ignore(_))
+      == moves.count(move => move is :divide(_, _) | :write_zero_and_ignore(_, _))
     invariant if has_begun or place == 0 { quotient.size >= 1 }
     invariant every move in moves { move is not :drop_remainder(_) }
     invariant if not has_begun { value(quotient) == 0 }
     invariant if never_looks_further and not has_begun and place > 0 { left.value() == 0 }
-    invariant if never_looks_further {
+    invariant if never_looks_further and method is :single(_) {
       quotient.size == dividend.digits.size - place and every i in 0..quotient.size {
         quotient[i] == dividend.digits[place + i] / divisor.digits[0]
       }
@@ -100,19 +101,19 @@ pub fn work(dividend: Number, divisor: Number, method: Method) -> Work {
     is_too_small_to_begin = round.times == 0 and not has_begun and place > 0
     if is_too_small_to_begin and not never_looks_further {
       moves.push(:look_further(round))
-    } else if is_too_small_to_begin and not left.is_zero() {
-      moves.push(:write_zero_and_ignore(round))
-      proof number.write_on_the_right(quotient, 0)
-      (quotient, left) = ([0] + quotient, Number([]))
     } else if round.times == 0 and has_begun and skips_zero_at(place, method) {
       moves.push(:skip_zero(round))
-    } else if method.has(:writes_backwards) {
-      moves.push(:divide(round, quotient.size))
-      quotient.push(round.times)
     } else {
-      moves.push(:divide(round, place))
+      written_at = if is_backwards { quotient.size } else { place }
+      if is_too_small_to_begin and not left.is_zero() {
+        moves.push(:write_zero_and_ignore(round, written_at))
+        left = Number([])
+      } else {
+        moves.push(:divide(round, written_at))
+      }
+
       proof number.write_on_the_right(quotient, round.times)
-      quotient = [round.times] + quotient
+      if is_backwards { quotient.push(round.times) } else { quotient = [round.times] + quotient }
     }
 
     if round.times > 0 {
@@ -121,7 +122,7 @@ pub fn work(dividend: Number, divisor: Number, method: Method) -> Work {
     }
   }
 
-  prove if never_looks_further {
+  prove if never_looks_further and method is :single(_) {
     quotient == dividend.digits.map(digit => digit / divisor.digits[0])
   }
 
@@ -136,7 +137,7 @@ pub fn work(dividend: Number, divisor: Number, method: Method) -> Work {
   // Some children write a 0 over each of the first digits that the divisor doesn't go into. In a
   // quotient that's written backwards, those zeros wouldn't be at the front.
   front_zeros = number.front_zeros(quotient)
-    + if method.has(:writes_backwards) { 0 } else { moves.count(move => move is :look_further(_)) }
+    + if is_backwards { 0 } else { moves.count(move => move is :look_further(_)) }
 
   Work { moves, front_zeros, quotient: Number(quotient), remainder: left }
 }

@@ -2,8 +2,8 @@ import ./habit { Habit }
 import ./helpers { all_methods, drawn_divisions, method_of, number_of }
 import ./plain_model
 
-fn answer(dividend: i128, divisor: i128, habit: Habit?) -> Text {
-  done = work(number_of(dividend), number_of(divisor), method_of(habit))
+fn answer(dividend: i128, divisor: i128, habit: Habit?, other: Habit? = none) -> Text {
+  done = work(number_of(dividend), number_of(divisor), method_of(habit, other))
   "{done.quotient} r {done.remainder}"
 }
 
@@ -45,6 +45,20 @@ test "a child who forgets leftovers still starts with enough digits" {
 
 test "a quotient that's only 0 is written by any habit" {
   expect answer(3, 7, each(:skips_zeros, :skips_last_zero)) == "0 r 3"
+}
+
+test "each habit of a pair is followed wherever it applies" {
+  expect answer(619, 6, :skips_zeros, :drops_remainder) == "13 r 0"
+  expect answer(177, 2, :drops_remainder, :forgets_leftovers) == "83 r 0"
+  expect answer(7211, 3, :skips_last_zero, :forgets_leftovers) == "200 r 1"
+  expect answer(1416, 2, :skips_zeros, :divides_each_digit) == "23 r 0"
+}
+
+test "a quotient that's written backwards has just the other habit's digits, even a first 0" {
+  expect answer(176, 2, :divides_each_digit, :writes_backwards) == "330 r 0"
+  expect answer(176, 2, :forgets_leftovers, :writes_backwards) == "38 r 0"
+  expect answer(8042, 4, :skips_zeros, :writes_backwards) == "12 r 2"
+  expect answer(8042, 4, :skips_last_zero, :writes_backwards) == "102 r 2"
 }
 
 test "no habit panics" (dividend: u64, less_one: u16, habit: Habit) {

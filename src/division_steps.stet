@@ -65,10 +65,10 @@ pub fn lay_out(problem: Problem, moves: [Move]) -> Working {
         words: "{divisor} doesn't go into {round.part}, so write nothing on top.",
         reads: spots(divisor_marks) + part_spots(round, row),
       })
-      :write_zero_and_ignore(round) => steps.push(Step {
+      :write_zero_and_ignore(round, written_at) => steps.push(Step {
         words: "{divisor} doesn't go into {round.part}. "
           + "Write 0 on top, and ignore the {round.left} that's left.",
-        marks: [mark(quotient_row, round.place, "0")]
+        marks: [mark(quotient_row, written_at, "0")]
           + digit_marks(round.left.digits, row, round.place, :crossed_out),
         reads: spots(divisor_marks) + part_spots(round, row),
       })

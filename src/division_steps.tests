@@ -4,9 +4,9 @@ import ./method { Method }
 import ./pencil { Page, read_words, squares_read }
 import ./plain_model { digit, length, worth }
 
-fn steps_of(question: Str, habit: Habit?) -> List<Step> {
+fn steps_of(question: Str, habit: Habit?, other: Habit? = none) -> List<Step> {
   problem = entry_of("{question} = 0").problem
-  method = method_of(habit)
+  method = method_of(habit, other)
   :division(done) = (problem.work(method) else panic("it got stuck")) else panic("it isn't one")
   lay_out(problem, done.moves).steps
 }
@@ -78,6 +78,16 @@ test "a quotient that's written backwards starts over the ones" {
   expect steps_of("516 / 4", :writes_backwards)[1].marks == [mark(quotient_row, 0, "1")]
 }
 
+test "a first 0 that's written backwards goes over the ones too" {
+  expect picture(steps_of("176 / 2", :divides_each_digit, :writes_backwards)).lines()[0].trim()
+    == "3 3 0"
+}
+
+test "a first 0 of dividing each digit is still written by a child who leaves 0s out" {
+  expect picture(steps_of("1416 / 2", :skips_zeros, :divides_each_digit)).lines()[0].trim()
+    == "0 2   3"
+}
+
 // Follows a working with a pencil. The number that's being divided has its ones at `row` and
 // `place`.
 type Follower {
@@ -116,6 +126,11 @@ fn Follower.bring_down(edit self) -> Int {
   digit(@dividend, @place)
 }
 
+fn Follower.write_on_top(edit self, times: Int) {
+  @page.write_number(0, if @method.has(:writes_backwards) { @on_top.size } else { @place }, times)
+  @on_top.push(times)
+}
+
 // Returns the squares that it had to read.
 fn Follower.follow(edit self, words: Str) -> List<(Int, Int)> {
   part = @number_in(@row)
@@ -132,12 +147,7 @@ fn Follower.follow(edit self, words: Str) -> List<(Int, Int)> {
       times = part / @divisor
       expect numbers
         == if times == 0 { [@divisor, part, 0] } else { [@divisor, times, part, times] }
-      @page.write_number(
-        0,
-        if @method.has(:writes_backwards) { @on_top.size } else { @place },
-        times,
-      )
-      @on_top.push(times)
+      @write_on_top(times)
 
       // With nothing to subtract or bring down, the next digit is read where it stands.
       if @row == 2 and part == 0 and @place > 0 { @place -= 1 }
@@ -146,8 +156,7 @@ fn Follower.follow(edit self, words: Str) -> List<(Int, Int)> {
     "# doesn't go into #. write # on top, and ignore the # that's left." => {
       expect numbers == [@divisor, part, 0, part] and 0 < part < @divisor < 10
       expect @method.has(:divides_each_digit) and @row == 2
-      @page.write_number(0, @place, 0)
-      @on_top.push(0)
+      @write_on_top(0)
       @page.cross_out(@row, @place)
       @place -= 1
       divisor_squares + part_squares

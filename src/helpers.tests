@@ -82,11 +82,10 @@ pub fn method_of(habit: Habit?, other: Habit? = none) -> Method {
   :pair(Pair(first, second) else panic("{first} and {second} make no pair"))
 }
 
-// The right method, each habit of any operation, and this one's pairs, if they can be worked yet.
+// The right method, each habit of any operation, and each pair of this one.
 pub fn all_methods(operator: Operator) -> List<Method> {
-  plain_model.methods().filter(method => {
-    method is not :pair(pair) or (pair.first.operator() == operator and operator != :divided_by)
-  })
+  plain_model.methods()
+    .filter(method => method is not :pair(pair) or pair.first.operator() == operator)
 }
 
 // The right working's steps, and those of each method that changes any of them and doesn't get

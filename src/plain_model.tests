@@ -225,19 +225,25 @@ fn row_of(columns: [(Int, Int)], habits: [Habit], carry: Int = 0) -> i128 {
 
 // Most habits of division only spoil the way that the true answer is written.
 pub fn quotient_and_remainder(dividend: Int, divisor: Int, habits: [Habit]) -> (Int, Int) {
-  (quotient, remainder) = (dividend / divisor, dividend % divisor)
-  match habits {
-    [:skips_zeros] => (int_of("{quotient}".replace("0", "")), remainder)
-    [:skips_last_zero] if quotient % 10 == 0 => (quotient / 10, remainder)
-    [:drops_remainder] => (quotient, 0)
-    [:forgets_leftovers] => forgetful_division(dividend, divisor)
-    [:divides_each_digit] if divisor < 10 =>
-      (int_of("{dividend}".bytes.map(each => "{(each - '0') / divisor}").join("")), 0)
-    [:divides_each_digit] => (forgetful_division(dividend, divisor).0, 0)
-    [:writes_backwards] =>
-      (int_of("{quotient}".char_list().reversed().map(each => "{each}").join("")), remainder)
-    else => (quotient, remainder)
+  is_digit_by_digit = habits.has(:divides_each_digit)
+  (quotient, remainder) = if is_digit_by_digit or habits.has(:forgets_leftovers) {
+    forgetful_division(dividend, divisor)
+  } else {
+    (dividend / divisor, dividend % divisor)
   }
+
+  var digits = "{quotient}"
+  if is_digit_by_digit and divisor < 10 {
+    digits = "{dividend}".bytes.map(each => "{(each - '0') / divisor}").join("")
+  }
+
+  if habits.has(:skips_zeros) { digits = digits.replace("0", "") }
+  if habits.has(:skips_last_zero) and digits.ends_with("0") { _ = digits.pop() }
+  if habits.has(:writes_backwards) {
+    digits = digits.char_list().reversed().map(each => "{each}").join("")
+  }
+
+  (int_of(digits), if is_digit_by_digit or habits.has(:drops_remainder) { 0 } else { remainder })
 }
 
 // Divides the fewest first digits that the divisor goes into, and then each later digit alone.
