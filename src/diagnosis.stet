@@ -1,5 +1,6 @@
 // Marks a child's answers, and finds the habits that would reproduce the wrong ones.
 import ./habit { Habit }
+import ./method { Method }
 import ./number
 import ./problem { Answer, Problem, WrittenAnswer, is_exact }
 
@@ -7,25 +8,27 @@ pub type Entry {
   pub readonly problem: Problem,
   pub readonly written: WrittenAnswer,
   pub readonly right: Answer,
-  // The habits that give the child's answer. Only a wrong one has to match digit for digit.
-  agreeing: List<Habit>,
+  // The methods that give the child's answer. Only a wrong one has to match digit for digit.
+  agreeing: List<Method>,
 }
   claim is_exact(@problem, @right)
-  claim every habit: Habit {
-    @agreeing.has(habit) == agrees(@problem, habit, @written, @right)
+  claim every method: Method {
+    @agreeing.has(method) == agrees(@problem, method, @written, @right)
   }
 
 pub fn Entry.new(problem: Problem, written: WrittenAnswer) -> Entry {
   claim result.problem == problem and result.written == written
 
   right = problem.answer(:right) else panic("the right method never gets stuck")
-  agreeing = Habit.all.filter(habit => agrees(problem, habit, written, right))
+  agreeing = Method.all().filter(method => agrees(problem, method, written, right))
   Entry { problem, written, right, agreeing }
 }
 
-fn agrees(problem: Problem, habit: Habit, written: WrittenAnswer, right: Answer) -> Bool {
-  if written.answer() == right { return problem.answer(:single(habit)) == right }
-  problem.reproduces(:single(habit), written)
+fn agrees(problem: Problem, method: Method, written: WrittenAnswer, right: Answer) -> Bool {
+  // Most methods are of another operation, and aren't worth working out.
+  if not method.affects(problem.operator) { return written.answer() == right }
+  if written.answer() == right { return problem.answer(method) == right }
+  problem.reproduces(method, written)
 }
 
 pub fn Entry.is_right(self) -> Bool {
@@ -35,21 +38,20 @@ pub fn Entry.is_right(self) -> Bool {
   @written.answer() == @right
 }
 
-pub fn Entry.is_explained_by(self, habit: Habit) -> Bool {
+pub fn Entry.is_explained_by(self, method: Method) -> Bool {
   claim result
-    == (not is_exact(@problem, @written.answer()) and @problem.reproduces(:single(habit), @written))
-  claim if result { @problem.answer(:single(habit)) == @written.answer() }
+    == (not is_exact(@problem, @written.answer()) and @problem.reproduces(method, @written))
+  claim if result { @problem.answer(method) == @written.answer() }
 
-  not @is_right() and @agreeing.has(habit)
+  not @is_right() and @agreeing.has(method)
 }
 
-// A right answer that the habit would have spoiled is a reason to doubt the habit.
-pub fn Entry.speaks_against(self, habit: Habit) -> Bool {
+// A right answer that a habit or a pair would have spoiled is a reason to doubt it.
+pub fn Entry.speaks_against(self, method: Method) -> Bool {
   claim result
-    == (is_exact(@problem, @written.answer())
-      and @problem.answer(:single(habit)) != @written.answer())
+    == (is_exact(@problem, @written.answer()) and @problem.answer(method) != @written.answer())
 
-  @is_right() and not @agreeing.has(habit)
+  @is_right() and not @agreeing.has(method)
 }
 
 // How many entries a habit explains, and how many speak against it.
@@ -67,12 +69,12 @@ pub spec fn comes_before(a: Finding, b: Finding) -> Bool {
 pub fn findings(entries: [Entry]) -> List<Finding> {
   claim every found in result {
     found.explained >= 1
-      and found.explained == entries.count(entry => entry.is_explained_by(found.habit))
-      and found.against == entries.count(entry => entry.speaks_against(found.habit))
+      and found.explained == entries.count(entry => entry.is_explained_by(:single(found.habit)))
+      and found.against == entries.count(entry => entry.speaks_against(:single(found.habit)))
   }
 
   claim every habit: Habit {
-    if entries.any(entry => entry.is_explained_by(habit)) {
+    if entries.any(entry => entry.is_explained_by(:single(habit))) {
       result.any(found => found.habit == habit)
     }
   }
@@ -94,7 +96,7 @@ pub fn findings(entries: [Entry]) -> List<Finding> {
   var supported = List<Finding>()
   for at, habit in Habit.all {
     invariant every i in 0..at {
-      if entries.any(entry => entry.is_explained_by(Habit.all[i])) {
+      if entries.any(entry => entry.is_explained_by(:single(Habit.all[i]))) {
         supported.any(found => found.habit == Habit.all[i])
       }
     }
@@ -104,8 +106,8 @@ pub fn findings(entries: [Entry]) -> List<Finding> {
       every i in 0..j { Int(supported[i].habit) < Int(supported[j].habit) }
     }
 
-    explained = entries.count(entry => entry.is_explained_by(habit))
-    against = entries.count(entry => entry.speaks_against(habit))
+    explained = entries.count(entry => entry.is_explained_by(:single(habit)))
+    against = entries.count(entry => entry.speaks_against(:single(habit)))
     if explained > 0 { supported.push(Finding { habit, explained, against }) }
   }
 

@@ -1,4 +1,5 @@
-import ./helpers { drawn_questions, entry_of, problem_of }
+import ./helpers { drawn_questions, entry_of, method_of, problem_of }
+import ./plain_model
 import ./working
 
 fn findings_for(lines: [Str]) -> List<Finding> { findings(lines.map(line => entry_of(line))) }
@@ -25,8 +26,8 @@ test "zeros at the front fit a habit that has columns for them" {
     ("137 / 4 = 034", :drops_remainder),
     ("1000 / 10 = 001", :writes_backwards),
   )
-  expect entry_of(line).is_explained_by(habit)
-  expect not entry_of(line.replace("= ", "= 0")).is_explained_by(habit)
+  expect entry_of(line).is_explained_by(:single(habit))
+  expect not entry_of(line.replace("= ", "= 0")).is_explained_by(:single(habit))
 }
 
 test "a one-digit divisor divides each digit, from the very first" {
@@ -86,37 +87,62 @@ test "in a tie, a habit that a right answer speaks against comes later" {
 
 test "no problems give no findings" { expect findings([]) == [] }
 
-// The most digits that an answer could have, going by the habit's paper: those that it writes, even
-// if they're then crossed out, and a 0 over each digit of a dividend that comes before those.
-fn room_on_paper(problem: Problem, habit: Habit) -> Int {
-  done = working.of(problem, :single(habit)) else panic("it got stuck")
+fn methods_for(line: Str) -> List<Method> {
+  entry = entry_of(line)
+  Method.all().filter(method => entry.is_explained_by(method))
+}
+
+test "an answer that no habit gives may come of a pair" {
+  (line, first, second) = each(
+    ("47 x 36 = 363", Habit.forgets_carry, Habit.no_placeholder),
+    ("702 - 368 = 406", :smaller_from_larger, :zero_minus_n_is_zero),
+    ("5203 - 1768 = 4535", :borrows_for_free, :zeros_to_nines),
+    ("619 / 6 = 13", :skips_zeros, :drops_remainder),
+    ("177 / 2 = 83", :drops_remainder, :forgets_leftovers),
+    ("177 / 2 = 083", :drops_remainder, :forgets_leftovers),
+    ("176 / 2 = 330", :divides_each_digit, :writes_backwards),
+    ("10107 x 3 = 33361", :adds_carry_first, :times_zero_is_n),
+  )
+  expect methods_for(line) == [method_of(first, second)]
+}
+
+test "a pair has to suit the zeros that the child wrote" {
+  expect methods_for(each("177 / 2 = 83 r 0", "177 / 2 = 0083", "176 / 2 = 0330")) == []
+}
+
+test "what only two rivals would give isn't explained" { expect methods_for("98 x 9 = 997") == [] }
+
+// The most digits that an answer could have, going by the method's paper: those that it writes,
+// even if they're then crossed out, and a 0 over each digit of a dividend that comes before those.
+fn room_on_paper(problem: Problem, method: Method) -> Int {
+  done = working.of(problem, method) else panic("it got stuck")
   places = done.steps
     .flat_map(step => step.marks.map(mark => mark.spot))
     .filter(spot => spot.row == done.answer_row and spot.place >= 0)
     .map(spot => spot.place)
   digit_count = Set.of(places).size
-  if problem.operator != :divided_by or habit == :writes_backwards { return digit_count }
+  if problem.operator != :divided_by or method.has(:writes_backwards) { return digit_count }
   digit_count + problem.first.digits.size - 1 - (places.max() else panic("nothing is on top"))
 }
 
-test "an answer is kept as written, and fits a habit only if its paper could read so" (seed: u64) {
+test "an answer is kept as written, and fits a method only if its paper could read so" (seed: u64) {
   for question in drawn_questions(seed, 1) {
     problem = problem_of(question.first, question.operator, question.second)
-    for (habit, given) in question.wrong_answers() {
-      room = room_on_paper(problem, habit)
+    for (method, given) in question.wrong_answers() {
+      room = room_on_paper(problem, method)
       (whole, _) = given.cut(' ')
       for width in [whole.size, room, room + 1] {
         written = "0".repeat(width - whole.size) + given
         entry = entry_of("{question} = {written}")
-        expect (written, habit, entry.is_explained_by(habit)) == (written, habit, width <= room)
+        expect (written, method, entry.is_explained_by(method)) == (written, method, width <= room)
         expect "{entry.written}" == written
       }
 
       if question.operator == :divided_by and given == whole {
-        steps = (working.of(problem, :single(habit)) else panic("it got stuck")).steps
+        steps = (working.of(problem, method) else panic("it got stuck")).steps
         is_nothing_left = not steps.any(step => step.words.contains("is ignored"))
         entry = entry_of("{question} = {given} r 0")
-        expect entry.is_explained_by(habit) == is_nothing_left
+        expect entry.is_explained_by(method) == is_nothing_left
         expect "{entry.written}" == "{given} r 0"
       }
     }
@@ -129,8 +155,8 @@ test "extra zeros don't make a right answer wrong, or change what it speaks agai
     ending = if question.operator == :divided_by and not right.has('r') { " r 0" } else { "" }
     entry = entry_of("{question} = 000{right}{ending}")
     expect entry.is_right()
-    for habit in Habit.all {
-      expect entry.speaks_against(habit) == (question.answer(:single(habit)) != right)
+    for method in plain_model.methods() {
+      expect entry.speaks_against(method) == (question.answer(method) != right)
     }
   }
 }

@@ -84,8 +84,7 @@ pub fn method_of(habit: Habit?, other: Habit? = none) -> Method {
 
 // The right method, each habit of any operation, and each pair of this one.
 pub fn all_methods(operator: Operator) -> List<Method> {
-  plain_model.methods()
-    .filter(method => method is not :pair(pair) or pair.first.operator() == operator)
+  plain_model.methods().filter(method => method is not :pair(_) or method.affects(operator))
 }
 
 // The right working's steps, and those of each method that changes any of them and doesn't get

@@ -66,7 +66,7 @@ fn problem_cell(entry: Entry, row: Size, column: Size) {
 
 fn verdict(entry: Entry) -> (Text, tui.Color) {
   if entry.is_right() { return ("✓ right", :green) }
-  match Habit.all.count(habit => entry.is_explained_by(habit)) {
+  match Habit.all.count(habit => entry.is_explained_by(:single(habit))) {
     0 => ("✗ no habit fits", :red)
     1 => ("✗ 1 habit fits", :yellow)
     count => ("✗ {count} habits fit", :yellow)
@@ -91,12 +91,12 @@ fn habit_list(app: App) {
 
 fn finding_rows(finding: Finding, app: App) {
   habit = finding.habit
-  fits_selected = app.entries[app.selected].is_explained_by(habit)
+  fits_selected = app.entries[app.selected].is_explained_by(:single(habit))
   var details = "  {explains(finding, app.entries.size)}: "
-    + numbers_where(app.entries, entry => entry.is_explained_by(habit))
+    + numbers_where(app.entries, entry => entry.is_explained_by(:single(habit)))
   if finding.against > 0 {
     details += ", but would have spoiled "
-      + numbers_where(app.entries, entry => entry.speaks_against(habit))
+      + numbers_where(app.entries, entry => entry.speaks_against(:single(habit)))
   }
 
   ui.column(() => {

@@ -1,5 +1,6 @@
 // The ways in which a problem can be worked: rightly, with one habit, or with two at once.
 import ./habit { Habit }
+import ./problem { Operator }
 
 pub type Method = right | single(Habit) | pair(Pair)
 
@@ -20,6 +21,15 @@ pub fn Method.has(self, habit: Habit) -> Bool {
     :right => false
     :single(only) => habit == only
     :pair(pair) => habit == pair.first or habit == pair.second
+  }
+}
+
+// Whether it has a habit of this operation.
+pub fn Method.affects(self, operator: Operator) -> Bool {
+  match self {
+    :right => false
+    :single(habit) => habit.operator() == operator
+    :pair(pair) => pair.first.operator() == operator
   }
 }
 

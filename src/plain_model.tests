@@ -20,16 +20,20 @@ pub Question is Shown {
 
 pub fn Question.right_answer(self) -> Text { @answer(:right) else panic("the model got stuck") }
 
-// The wrong answer of each habit that gives one.
-pub fn Question.wrong_answers(self) -> List<(Habit, Text)> {
+// The wrong answer of each habit and pair that gives one.
+pub fn Question.wrong_answers(self) -> List<(Method, Text)> {
   right = @right_answer()
-  Habit.all
-    .filter_map(habit => (habit, try @answer(:single(habit))))
+  methods()
+    .filter_map(method => (method, try @answer(method)))
     .filter(((_, given)) => given != right)
 }
 
+pub fn Question.methods_explaining(self, written: Str) -> List<Method> {
+  @wrong_answers().filter(((_, given)) => given == written).map(((method, _)) => method)
+}
+
 pub fn Question.habits_explaining(self, written: Str) -> List<Habit> {
-  @wrong_answers().filter(((_, given)) => given == written).map(((habit, _)) => habit)
+  Habit.all.filter(habit => @answer(:single(habit)) == written and written != @right_answer())
 }
 
 pub fn habits_of(method: Method) -> List<Habit> {

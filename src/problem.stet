@@ -78,12 +78,13 @@ pub fn Problem.new(first: Number, operator: Operator, second: Number) -> Problem
 pub fn Problem.work(self, method: Method) -> Work? {
   claim terminates
   claim never panics
-  claim if method is :right { result is some(done) and is_exact(self, done.answer()) }
+  claim if not method.affects(@operator) { result is some(done) and is_exact(self, done.answer()) }
 
+  followed = if method.affects(@operator) { method } else { Method.right }
   match @operator {
-    :minus => :subtraction(try subtraction.work(@first, @second, method))
-    :times => :multiplication(multiplication.work(@first, @second, method))
-    :divided_by => :division(division.work(@first, @second, method))
+    :minus => :subtraction(try subtraction.work(@first, @second, followed))
+    :times => :multiplication(multiplication.work(@first, @second, followed))
+    :divided_by => :division(division.work(@first, @second, followed))
   }
 }
 

@@ -20,7 +20,7 @@ pub type Viewing {
   // Where the paper was scrolled by hand. If it wasn't, it follows the latest step.
   pub scroll: Scroll? = none,
 }
-  claim every found in @findings { @entry.is_explained_by(found.habit) }
+  claim every found in @findings { @entry.is_explained_by(:single(found.habit)) }
   claim @choice <= @findings.size
   claim is_replay_of(@replay, @entry.problem, @findings.get(@choice))
 
@@ -41,7 +41,7 @@ pub spec fn Viewing.is_from(self, entries: [Entry]) -> Bool {
   @index < entries.size
     and @entry == entries[@index]
     and @findings
-      == diagnosis.findings(entries).filter(found => @entry.is_explained_by(found.habit))
+      == diagnosis.findings(entries).filter(found => @entry.is_explained_by(:single(found.habit)))
 }
 
 pub fn Viewing.new(entries: [Entry], index: Size) -> Viewing {
@@ -49,7 +49,8 @@ pub fn Viewing.new(entries: [Entry], index: Size) -> Viewing {
   claim result.choice == 0 and result.replay.at == 0 and not result.is_playing
 
   entry = entries[index]
-  findings = diagnosis.findings(entries).filter(found => entry.is_explained_by(found.habit))
+  findings =
+    diagnosis.findings(entries).filter(found => entry.is_explained_by(:single(found.habit)))
   (replay, sheet) = prepare(entry.problem, findings.first())
   Viewing { index, entry, findings, choice: 0, replay, sheet }
 }
@@ -58,7 +59,7 @@ pub fn Viewing.new(entries: [Entry], index: Size) -> Viewing {
 pub fn Viewing.finding(self) -> Finding? {
   claim is_replay_of(@replay, @entry.problem, result)
   claim if result is some(found) {
-    @entry.is_explained_by(found.habit) and not @replay.wrong.is_empty()
+    @entry.is_explained_by(:single(found.habit)) and not @replay.wrong.is_empty()
   }
 
   @findings.get(@choice)
