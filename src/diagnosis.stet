@@ -1,6 +1,6 @@
-// Marks a child's answers, and finds the habits that would reproduce the wrong ones.
+// Marks a child's answers, and finds the habits and pairs that would reproduce the wrong ones.
 import ./habit { Habit }
-import ./method { Method }
+import ./method { Method, Pair }
 import ./number
 import ./problem { Answer, Problem, WrittenAnswer, is_exact }
 
@@ -46,6 +46,17 @@ pub fn Entry.is_explained_by(self, method: Method) -> Bool {
   not @is_right() and @agreeing.has(method)
 }
 
+pub fn Entry.fits_a_single_habit(self) -> Bool {
+  claim result == any habit: Habit { @is_explained_by(:single(habit)) }
+
+  Habit.all.any(habit => @is_explained_by(:single(habit)))
+}
+
+// Pairs match by luck more easily, so one is only needed where no single habit will do.
+pub fn Entry.calls_for(self, method: Method) -> Bool {
+  @is_explained_by(method) and (method is :single(_) or not @fits_a_single_habit())
+}
+
 // A right answer that a habit or a pair would have spoiled is a reason to doubt it.
 pub fn Entry.speaks_against(self, method: Method) -> Bool {
   claim result
@@ -54,34 +65,41 @@ pub fn Entry.speaks_against(self, method: Method) -> Bool {
   @is_right() and not @agreeing.has(method)
 }
 
-// How many entries a habit explains, and how many speak against it.
-pub data Finding { habit: Habit, explained: Size, against: Size }
+// How many entries a habit or a pair explains, and how many speak against it.
+pub data Finding { method: Method, explained: Size, against: Size }
 
-// A habit is likelier if it explains more, and then if less speaks against it. Any that still tie
-// keep the order of habit.stet.
+// One is likelier if it explains more, and then if less speaks against it.
 pub spec fn comes_before(a: Finding, b: Finding) -> Bool {
   if a.explained != b.explained { return a.explained > b.explained }
   if a.against != b.against { return a.against < b.against }
-  Int(a.habit) < Int(b.habit)
+  a.method.comes_before(b.method)
 }
 
-// The habits to suggest, with the likeliest first.
+// The habits and pairs to suggest, with the likeliest first.
 pub fn findings(entries: [Entry]) -> List<Finding> {
   claim every found in result {
     found.explained >= 1
-      and found.explained == entries.count(entry => entry.is_explained_by(:single(found.habit)))
-      and found.against == entries.count(entry => entry.speaks_against(:single(found.habit)))
+      and found.explained == entries.count(entry => entry.is_explained_by(found.method))
+      and found.against == entries.count(entry => entry.speaks_against(found.method))
   }
 
+  // Whether a habit is suggested has nothing to do with any pair.
   claim every habit: Habit {
     if entries.any(entry => entry.is_explained_by(:single(habit))) {
-      result.any(found => found.habit == habit)
+      result.any(found => found.method == :single(habit))
     }
   }
 
-  // No habit is suggested twice.
+  // A pair is suggested exactly when it gives a wrong answer that no single habit gives.
+  claim every pair: Pair {
+    result.any(found => found.method == :pair(pair)) == entries.any(
+      entry => entry.is_explained_by(:pair(pair)) and not entry.fits_a_single_habit()
+    )
+  }
+
+  // No habit or pair is suggested twice.
   claim every j in 0..result.size {
-    every i in 0..j { result[i].habit != result[j].habit }
+    every i in 0..j { result[i].method != result[j].method }
   }
 
   claim every j in 0..result.size {
@@ -93,27 +111,14 @@ pub fn findings(entries: [Entry]) -> List<Finding> {
     result.is_empty()
   }
 
-  var supported = List<Finding>()
-  for at, habit in Habit.all {
-    invariant every i in 0..at {
-      if entries.any(entry => entry.is_explained_by(:single(Habit.all[i]))) {
-        supported.any(found => found.habit == Habit.all[i])
-      }
-    }
-
-    invariant every found in supported { Int(found.habit) < at }
-    invariant every j in 0..supported.size {
-      every i in 0..j { Int(supported[i].habit) < Int(supported[j].habit) }
-    }
-
-    explained = entries.count(entry => entry.is_explained_by(:single(habit)))
-    against = entries.count(entry => entry.speaks_against(:single(habit)))
-    if explained > 0 { supported.push(Finding { habit, explained, against }) }
-  }
-
-  ranked = supported.sorted_by(found => (-found.explained, found.against))
-  prove every habit: Habit { Habit.all[Int(habit)] == habit }
-  ranked
+  Method.all()
+    .filter(method => entries.any(entry => entry.calls_for(method)))
+    .map(method => Finding {
+      method,
+      explained: entries.count(entry => entry.is_explained_by(method)),
+      against: entries.count(entry => entry.speaks_against(method)),
+    })
+    .sorted_by(found => (-found.explained, found.against))
 }
 
 proof fn one_exact_answer(problem: Problem, a: Answer, b: Answer) {

@@ -4,11 +4,17 @@ import ./working
 
 fn findings_for(lines: [Str]) -> List<Finding> { findings(lines.map(line => entry_of(line))) }
 
-fn habits_for(line: Str) -> List<Habit> { findings_for([line]).map(found => found.habit) }
+fn suggested_for(lines: [Str]) -> List<Method> { findings_for(lines).map(found => found.method) }
+
+// For an answer that no pair is suggested for.
+fn habits_for(line: Str) -> List<Habit> {
+  suggested_for([line])
+    .map(method => if method is :single(habit) { habit } else { panic("{line} fits a pair") })
+}
 
 test "a habit is found, with the number of problems that it explains" {
   expect findings_for(["52 - 38 = 26", "431 - 256 = 225", "70 - 19 = 3", "6 x 7 = 42"])
-    == [Finding { habit: :smaller_from_larger, explained: 2, against: 0 }]
+    == [Finding { method: :single(:smaller_from_larger), explained: 2, against: 0 }]
 }
 
 test "an answer that's one digit off a habit's isn't explained" {
@@ -16,8 +22,9 @@ test "an answer that's one digit off a habit's isn't explained" {
 }
 
 test "the remainder has to match too" {
-  expect findings_for(["619 / 6 = 13 r 1"]).map(found => found.habit) == [:skips_zeros]
-  expect findings_for([each("619 / 6 = 13 r 2", "619 / 6 = 13")]) == []
+  expect suggested_for(["619 / 6 = 13 r 1"]) == [:single(:skips_zeros)]
+  expect findings_for(["619 / 6 = 13 r 2"]) == []
+  expect suggested_for(["619 / 6 = 13"]) == [method_of(:skips_zeros, :drops_remainder)]
 }
 
 test "zeros at the front fit a habit that has columns for them" {
@@ -37,7 +44,8 @@ test "a one-digit divisor divides each digit, from the very first" {
 }
 
 test "dividing each digit writes one digit for each, and no remainder" {
-  expect habits_for(each("176 / 2 = 0033", "177 / 2 = 33 r 0", "177 / 2 = 83")) == []
+  expect habits_for(each("176 / 2 = 0033", "177 / 2 = 33 r 0")) == []
+  expect suggested_for(["177 / 2 = 83"]) == [method_of(:drops_remainder, :forgets_leftovers)]
 }
 
 test "dividing each digit by a longer divisor starts with enough digits" {
@@ -74,14 +82,14 @@ test "a right quotient without its remainder is wrong" {
 }
 
 test "the habit that explains the most comes first" {
-  expect findings_for(["52 - 38 = 26", "47 x 3 = 121", "28 x 4 = 82"]).map(found => found.habit)
-    == [:forgets_carry, :smaller_from_larger]
+  expect suggested_for(["52 - 38 = 26", "47 x 3 = 121", "28 x 4 = 82"])
+    == [:single(:forgets_carry), :single(:smaller_from_larger)]
 }
 
 test "in a tie, a habit that a right answer speaks against comes later" {
   expect findings_for(["70 - 19 = 69", "52 - 38 = 14"]) == [
-    Finding { habit: :zero_minus_n_is_n, explained: 1, against: 0 },
-    Finding { habit: :smaller_from_larger, explained: 1, against: 1 },
+    Finding { method: :single(:zero_minus_n_is_n), explained: 1, against: 0 },
+    Finding { method: :single(:smaller_from_larger), explained: 1, against: 1 },
   ]
 }
 
@@ -111,6 +119,27 @@ test "a pair has to suit the zeros that the child wrote" {
 }
 
 test "what only two rivals would give isn't explained" { expect methods_for("98 x 9 = 997") == [] }
+
+test "a pair is suggested only while it's needed, and then counts all that it explains" {
+  (carry, rows) = (Habit.forgets_carry, Habit.no_placeholder)
+  singles: List<Finding> = [
+    Finding { method: :single(rows), explained: 1, against: 0 },
+    Finding { method: :single(carry), explained: 1, against: 1 },
+  ]
+
+  expect findings_for(["47 x 6 = 242", "21 x 34 = 147", "58 x 7 = 406"]) == singles
+  expect findings_for(["47 x 6 = 242", "21 x 34 = 147", "47 x 36 = 363", "58 x 7 = 406"])
+    == [Finding { method: method_of(carry, rows), explained: 3, against: 1 }] + singles
+}
+
+test "in a tie, a habit comes before a pair, and pairs go by their first habit and then their second" {
+  expect suggested_for(["47 x 36 = 363", "5203 - 1768 = 4445", "17 / 5 = 3"]) == [
+    :single(:drops_remainder),
+    method_of(:borrows_for_free, :zeros_to_tens),
+    method_of(:borrows_for_free, :jumps_over_zeros),
+    method_of(:forgets_carry, :no_placeholder),
+  ]
+}
 
 // The most digits that an answer could have, going by the method's paper: those that it writes,
 // even if they're then crossed out, and a 0 over each digit of a dividend that comes before those.

@@ -3,7 +3,7 @@ import extra/term_ui as ui
 import extra/tui { Run, Style }
 import ./app { App }
 import ./diagnosis { Entry, Finding }
-import ./habit { Habit }
+import ./method { Method }
 
 const problem_columns = [
   ui.TableColumn { title: "#", width: :fixed(3), align: :right },
@@ -66,10 +66,11 @@ fn problem_cell(entry: Entry, row: Size, column: Size) {
 
 fn verdict(entry: Entry) -> (Text, tui.Color) {
   if entry.is_right() { return ("✓ right", :green) }
-  match Habit.all.count(habit => entry.is_explained_by(:single(habit))) {
+  noun = if entry.fits_a_single_habit() { "habit" } else { "pair" }
+  match Method.all().count(method => entry.calls_for(method)) {
     0 => ("✗ no habit fits", :red)
-    1 => ("✗ 1 habit fits", :yellow)
-    count => ("✗ {count} habits fit", :yellow)
+    1 => ("✗ 1 {noun} fits", :yellow)
+    count => ("✗ {count} {noun}s fit", :yellow)
   }
 }
 
@@ -90,23 +91,34 @@ fn habit_list(app: App) {
 }
 
 fn finding_rows(finding: Finding, app: App) {
-  habit = finding.habit
-  fits_selected = app.entries[app.selected].is_explained_by(:single(habit))
+  method = finding.method
+  fits_selected = app.entries[app.selected].is_explained_by(method)
   var details = "  {explains(finding, app.entries.size)}: "
-    + numbers_where(app.entries, entry => entry.is_explained_by(:single(habit)))
+    + numbers_where(app.entries, entry => entry.is_explained_by(method))
   if finding.against > 0 {
     details += ", but would have spoiled "
-      + numbers_where(app.entries, entry => entry.speaks_against(:single(habit)))
+      + numbers_where(app.entries, entry => entry.speaks_against(method))
   }
 
   ui.column(() => {
-    ui.label(habit.title, style: Style {
-      bold: true,
-      color: if fits_selected { :yellow } else { :usual },
-    })
+    for row in title_rows(method) {
+      ui.label(row, style: Style {
+        bold: true,
+        color: if fits_selected { :yellow } else { :usual },
+      })
+    }
 
     ui.text(details)
   })
+}
+
+// Two titles may not fit on one row.
+pub fn title_rows(method: Method) -> List<Text> {
+  match method {
+    :right => []
+    :single(habit) => [habit.title]
+    :pair(pair) => [pair.first.title, "+ {pair.second.title}"]
+  }
 }
 
 pub fn explains(finding: Finding, total: Size) -> Text {

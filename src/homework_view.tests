@@ -1,23 +1,24 @@
 // Compares the whole of the first screen with a plain list, which the plain model marks.
 import random
 import ./fake_screen { Screen, down, end, erase_line, escape, squeezed, up }
+import ./habit { Habit }
 import ./helpers { drawn_questions }
-import ./plain_model { Question }
+import ./plain_model { Question, fewest_habits, habits_of }
 
-// `spoiling` has the habits that wouldn't have given this answer, if it's right.
-data Marked { question: Question, written: Text, explaining: List<Habit>, spoiling: List<Habit> }
+// `spoiling` has the methods that wouldn't have given this answer, if it's right.
+data Marked { question: Question, written: Text, explaining: List<Method>, spoiling: List<Method> }
 
 fn Marked.new(question: Question, written: Str) -> Marked {
   is_right = written == question.right_answer()
-  spoiling = Habit.all.filter(habit => is_right and question.answer(:single(habit)) != written)
-  Marked { question, written, explaining: question.habits_explaining(written), spoiling }
+  spoiling = plain_model.methods().filter(method => is_right and question.answer(method) != written)
+  Marked { question, written, explaining: question.methods_explaining(written), spoiling }
 }
 
 fn Marked.is_right(self) -> Bool { @written == @question.right_answer() }
 
 fn Marked.pasted(self) -> Text { "\x1b[200~{@question} = {@written}\x1b[201~" }
 
-// The answer is right, or a habit's, or one of those with a digit too many.
+// The answer is right, or a habit's or a pair's, or one of those with a digit too many.
 fn drawn_answer(questions: [Question], edit rng: random.Rng) -> Marked {
   question = questions[rng.below(questions.size)]
   var written = question.right_answer()
@@ -32,29 +33,45 @@ data Model { list: List<Marked> = [], selected: Int = 0 }
 
 fn Model.problem_row(self, index: Int) -> Text {
   marked = @list[index]
-  mark = match marked.explaining.size {
+  fitting = fewest_habits(marked.explaining)
+  noun = if fitting is [:pair(_), ..] { "pair" } else { "habit" }
+  mark = match fitting.size {
     0 => if marked.is_right() { "✓ right" } else { "✗ no habit fits" }
-    1 => "✗ 1 habit fits"
-    count => "✗ {count} habits fit"
+    1 => "✗ 1 {noun} fits"
+    count => "✗ {count} {noun}s fit"
   }
 
   "{index + 1} {marked.question} {marked.written} {marked.question.right_answer()} {mark}"
 }
 
-// A habit, with the numbers of the problems that it explains and of those that it would have
-// spoiled.
-data Suggestion { habit: Habit, explained: List<Int>, spoiled: List<Int> }
+// A habit or a pair, with the numbers of the problems that it explains and of those that it would
+// have spoiled.
+data Suggestion { method: Method, explained: List<Int>, spoiled: List<Int> }
 
 fn Model.suggestions(self) -> List<Suggestion> {
   numbers = List.filled_by(@list.size, index => index + 1)
-  Habit.all
-    .map(habit => Suggestion {
-      habit,
-      explained: numbers.filter(n => @list[n - 1].explaining.has(habit)),
-      spoiled: numbers.filter(n => @list[n - 1].spoiling.has(habit)),
+  needed = @list.flat_map(marked => fewest_habits(marked.explaining))
+  plain_model.methods()
+    .filter(method => needed.has(method))
+    .map(method => Suggestion {
+      method,
+      explained: numbers.filter(n => @list[n - 1].explaining.has(method)),
+      spoiled: numbers.filter(n => @list[n - 1].spoiling.has(method)),
     })
-    .filter(each => not each.explained.is_empty())
-    .sorted_by(each => (-each.explained.size, each.spoiled.size, Int(each.habit)))
+    .sorted_by(each => {
+      order = habits_of(each.method).map(habit => Int(habit))
+      (-each.explained.size, each.spoiled.size, order.size, order)
+    })
+}
+
+// The suggestions that explain the selected problem.
+fn Model.fitting(self) -> List<Suggestion> {
+  @suggestions().filter(each => @list[@selected].explaining.has(each.method))
+}
+
+fn Suggestion.titles(self) -> List<Text> {
+  habits = habits_of(@method)
+  [Text(habits[0].title)] + habits[1..].map(habit => "+ {habit.title}")
 }
 
 fn Model.count_words(self, suggestion: Suggestion) -> Text {
@@ -76,7 +93,7 @@ fn Model.habit_rows(self) -> List<Text> {
       ", but would have spoiled {listed(each.spoiled)}"
     }
 
-    rows.append([each.habit.title, "{@count_words(each)}: {listed(each.explained)}{doubt}"])
+    rows.append(each.titles() + ["{@count_words(each)}: {listed(each.explained)}{doubt}"])
   }
 
   rows
@@ -103,30 +120,33 @@ fn check_list(edit screen: Screen, model: Model) {
   expect panel_rows(text, "Habits") == model.habit_rows()
   expect squeezed(ui.highlighted_text(frame)) == model.problem_row(model.selected)
 
-  // The habits that fit the selected problem are yellow.
+  // The habits and pairs that fit the selected problem are yellow.
   yellow = frame.runs().flat_map(row => row.filter(run => run.style.color == :yellow))
-  expect Habit.all.filter(habit => yellow.any(run => run.text.trim() == habit.title))
-    == model.list[model.selected].explaining
+  expect yellow
+      .map(run => squeezed(run.text))
+      .filter(row => Habit.all.any(habit => row.ends_with(habit.title)))
+    == model.fitting().flat_map(each => each.titles())
 }
 
-// Replays the selected problem to its end with each habit that fits, and then with none.
+// Replays the selected problem to its end with each suggestion that fits, and then with none.
 fn check_replays(edit screen: Screen, model: Model) {
   marked = model.list[model.selected]
-  fitting = model.suggestions().filter(each => marked.explaining.has(each.habit))
+  fitting = model.fitting()
   for choice in 0..=fitting.size {
     text = screen.press("{if choice == 0 { "\r" } else { "\t" }}{end}c{end}")
-    headings = text.lines()[..2].map(line => squeezed(line))
+    headings = text.cut_text("╭").0.lines().map(line => squeezed(line))
     expect headings[0]
       == "#{model.selected + 1} {marked.question} Your child wrote {marked.written}."
     expect text.contains("{marked.question} = {marked.question.right_answer()}.")
     if fitting.get(choice) is some(suggestion) {
-      expect headings[1] == "{suggestion.habit.title}: {model.count_words(suggestion)}"
+      expect headings[1..].join("\n")
+        == "{suggestion.titles().join("\n")}: {model.count_words(suggestion)}"
       expect text.contains("That gives {marked.written}.")
     } else {
       expect headings[1].starts_with(
         if marked.is_right() { "That's right" } else { "That's wrong" }
       )
-      expect not text.contains("With the habit")
+      expect not text.contains("╭ With")
     }
   }
 

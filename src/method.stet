@@ -33,8 +33,23 @@ pub fn Method.affects(self, operator: Operator) -> Bool {
   }
 }
 
-// The right method, then each habit, and then each pair, by its first habit and then its second.
+// Single habits come before pairs, which go by their first habit and then by their second.
+pub spec fn Method.comes_before(self, other: Method) -> Bool {
+  match (self, other) {
+    (_, :right) | (:pair(_), :single(_)) => false
+    (:right, _) | (:single(_), :pair(_)) => true
+    (:single(a), :single(b)) => Int(a) < Int(b)
+    (:pair(a), :pair(b)) =>
+      Int(a.first) < Int(b.first) or (a.first == b.first and Int(a.second) < Int(b.second))
+  }
+}
+
 pub fn Method.all() -> List<Method> {
+  claim every method: Method { result.has(method) }
+  claim every j in 0..result.size {
+    every i in 0..j { result[i].comes_before(result[j]) }
+  }
+
   var methods = [Method.right] + Habit.all.map(habit => Method.single(habit))
   for first in Habit.all {
     for second in Habit.all {

@@ -32,8 +32,10 @@ pub fn Question.methods_explaining(self, written: Str) -> List<Method> {
   @wrong_answers().filter(((_, given)) => given == written).map(((method, _)) => method)
 }
 
-pub fn Question.habits_explaining(self, written: Str) -> List<Habit> {
-  Habit.all.filter(habit => @answer(:single(habit)) == written and written != @right_answer())
+// The habits that explain an answer, or else the pairs, which is all that's suggested for it alone.
+pub fn fewest_habits(explaining: [Method]) -> List<Method> {
+  singles = explaining.filter(method => method is :single(_))
+  if singles.is_empty() { copy explaining } else { singles }
 }
 
 pub fn habits_of(method: Method) -> List<Habit> {

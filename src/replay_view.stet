@@ -1,4 +1,5 @@
-// The second screen: a problem's right working, and beside it the one that a habit makes.
+// The second screen: a problem's right working, and beside it the one that a habit or a pair
+// makes.
 import extra/term_ui as ui
 import extra/tui { Color, Frame, Style }
 import ./homework_view
@@ -28,10 +29,11 @@ pub fn show(edit viewing: Viewing, problem_count: Size) {
   var scrolled: Scroll? = none
   ui.row(height: :fill, () => {
     pane(viewing, right_title, viewing.replay.right.value, :green, edit scrolled)
-    if viewing.finding() is not none {
+    if viewing.finding() is some(found) {
+      whose = if found.method is :pair(_) { "both habits" } else { "the habit" }
       count = viewing.findings.size
       which = if count > 1 { " ({viewing.choice + 1} of {count} that fit)" } else { "" }
-      pane(viewing, "With the habit{which}", viewing.replay.wrong.value, :yellow, edit scrolled)
+      pane(viewing, "With {whose}{which}", viewing.replay.wrong.value, :yellow, edit scrolled)
     }
   })
 
@@ -49,7 +51,10 @@ fn heading(viewing: Viewing, problem_count: Size) {
   )
   if viewing.finding() is some(found) {
     explains = homework_view.explains(found, problem_count)
-    ui.label(" {found.habit.title}: {explains}", style: Style { color: :yellow })
+    titles = homework_view.title_rows(found.method).join("\n")
+    for row in "{titles}: {explains}".lines() {
+      ui.label(" {row}", style: Style { color: :yellow })
+    }
   } else if entry.is_right() {
     ui.label(" That's right.", style: Style { color: :green })
   } else if viewing.findings.is_empty() {

@@ -2,16 +2,17 @@
 import random
 import ./fake_screen { Screen, down, end, home, left, right, squeezed, up }
 import ./habit { Habit }
-import ./helpers { drawn_questions, method_of, problem_of }
+import ./helpers { drawn_questions, problem_of }
+import ./method { Method }
 import ./paper { Spot }
 import ./plain_model { Question }
 import ./working
 
-// `choice` is a position in `habits`, or the one past their end for the right way alone. While it's
-// playing, `seconds_left` is the time until the next step.
+// `choice` is a position in `methods`, or the one past their end for the right way alone. While
+// it's playing, `seconds_left` is the time until the next step.
 data Model {
   question: Question,
-  habits: List<Habit>,
+  methods: List<Method>,
   choice: Size = 0,
   workings: List<List<Step>> = [],
   parting: Int? = none,
@@ -19,17 +20,17 @@ data Model {
   seconds_left: Int? = none,
 }
 
-fn Model.steps(self, habit: Habit?) -> List<Step> {
+fn Model.steps(self, method: Method) -> List<Step> {
   problem = problem_of(@question.first, @question.operator, @question.second)
-  (working.of(problem, method_of(habit)) else panic("it got stuck")).steps
+  (working.of(problem, method) else panic("it got stuck")).steps
 }
 
 // The parting is found as a parent would find it, by comparing the two papers after each step.
 fn Model.choose(edit self, choice: Size) {
   (@choice, @at, @seconds_left) = (choice, 0, none)
-  (@workings, @parting) = ([@steps(none)], none)
-  habit = @habits.get(choice) else return
-  @workings.push(@steps(habit))
+  (@workings, @parting) = ([@steps(:right)], none)
+  method = @methods.get(choice) else return
+  @workings.push(@steps(method))
   var at = 0
   while paper.after(@workings[0][..at + 1]) == paper.after(@workings[1][..at + 1]) { at += 1 }
   @parting = at
@@ -55,7 +56,7 @@ fn Model.press(edit self, key: Str) {
   if key == home { @go_to(0) }
   if key == end { @go_to(@stop()) }
   if key == "c" and @parting == @at { @go_to(@at + 1) }
-  if key == "\t" and not @habits.is_empty() { @choose((@choice + 1) % (@habits.size + 1)) }
+  if key == "\t" and not @methods.is_empty() { @choose((@choice + 1) % (@methods.size + 1)) }
   if key == " " {
     if @seconds_left is none { @play() } else { @seconds_left = none }
   }
@@ -67,8 +68,8 @@ fn Model.wait_a_second(edit self) {
 }
 
 fn Model.title(self) -> Text {
-  "With the habit"
-    + if @habits.size == 1 { "" } else { " ({@choice + 1} of {@habits.size} that fit)" }
+  (if @methods[@choice] is :pair(_) { "With both habits" } else { "With the habit" })
+    + if @methods.size == 1 { "" } else { " ({@choice + 1} of {@methods.size} that fit)" }
 }
 
 fn Model.status(self) -> Text {
@@ -105,12 +106,14 @@ const screen_height = 44
 fn check_screen(text: Str, model: Model) {
   lines = text.lines()
   expect lines[lines.size - 2].trim() == model.status()
-  if model.habits.get(model.choice) is some(habit) { expect lines[1].contains(habit.title) }
+  habits = plain_model.habits_of(model.methods.get(model.choice) else :right)
+  for row, habit in habits { expect lines[1 + row].contains(habit.title) }
 
-  expect lines[2].count("╭") == model.workings.size
+  top = 1 + max(habits.size, 1)
+  expect lines[top].count("╭") == model.workings.size
   width = screen_width / model.workings.size
   for side, all_steps in model.workings {
-    rows = lines[2..lines.size - 3].map(line => cells(line, side * width + 1, width - 2))
+    rows = lines[top..lines.size - 3].map(line => cells(line, side * width + 1, width - 2))
     expect squeezed(rows[0].replace("─", ""))
       == if side == 0 { "The right way" } else { model.title() }
 
@@ -130,7 +133,11 @@ fn cells(line: Str, from: Size, count: Size) -> Text {
 // Types a problem, and opens its replay.
 fn open(question: Question, written: Str) -> (Screen, Model) {
   var screen = Screen { session: ui.Session.new((screen_width, screen_height)) }
-  var model = Model { question, habits: question.habits_explaining(written) }
+  var model = Model {
+    question,
+    methods: plain_model.fewest_habits(question.methods_explaining(written)),
+  }
+
   model.choose(0)
   check_screen(screen.press("\x1b[200~{question} = {written}\x1b[201~\r\r\r"), model)
   (screen, model)
@@ -162,16 +169,16 @@ test "after any keys and waits, each side shows just its own steps so far" (seed
 }
 
 test "each habit plays as far as its parting, where nothing but c goes on" {
-  habit = each(Habit.all)
+  method = Method.single(each(Habit.all))
   question = [
     Question { first: 6010, operator: :minus, second: 1866 },
     Question { first: 608, operator: :times, second: 79 },
     Question { first: 7502, operator: :divided_by, second: 3 },
-  ].first_where(one => one.answer(:single(habit)) != one.right_answer())
+  ].first_where(one => one.answer(method) != one.right_answer())
     else panic("the habit does no harm")
-  written = question.answer(:single(habit)) else panic("the model got stuck")
+  written = question.answer(method) else panic("the model got stuck")
   var (screen, model) = open(question, written)
-  while model.habits[model.choice] != habit { press_both("\t", edit screen, edit model) }
+  while model.methods[model.choice] != method { press_both("\t", edit screen, edit model) }
 
   press_both(" ", edit screen, edit model)
   while model.seconds_left is not none { wait_both(edit screen, edit model) }

@@ -1,4 +1,4 @@
-// One problem that's being watched, and the habit that it's compared with.
+// One problem that's being watched, and the habit or pair that it's compared with.
 import ./diagnosis { Entry, Finding }
 import ./method { Method }
 import ./paper { Step }
@@ -10,7 +10,7 @@ import ./working
 pub type Viewing {
   pub readonly index: Size,
   pub readonly entry: Entry,
-  // The habits that explain this problem, with the likeliest first.
+  // The suggested habits and pairs that explain this problem, with the likeliest first.
   pub readonly findings: List<Finding>,
   // A position in `findings`, or the one past its end for the right working alone.
   pub readonly choice: Size,
@@ -20,28 +20,28 @@ pub type Viewing {
   // Where the paper was scrolled by hand. If it wasn't, it follows the latest step.
   pub scroll: Scroll? = none,
 }
-  claim every found in @findings { @entry.is_explained_by(:single(found.habit)) }
+  claim every found in @findings { @entry.is_explained_by(found.method) }
   claim @choice <= @findings.size
   claim is_replay_of(@replay, @entry.problem, @findings.get(@choice))
 
-// The replay has the problem's right working, and beside it the habit's, or else nothing.
+// The replay has the problem's right working, and beside it the finding's, or else nothing.
 pub spec fn is_replay_of(replay: Replay, problem: Problem, finding: Finding?) -> Bool {
   working.of(problem, :right) is some(right)
     and replay.right.value == right.steps
     and if finding is some(found) {
-      working.of(problem, :single(found.habit)) is some(wrong) and replay.wrong.value == wrong.steps
+      working.of(problem, found.method) is some(wrong) and replay.wrong.value == wrong.steps
     } else {
       replay.wrong.is_empty()
     }
 }
 
-// Its problem is the list's at its number, and it has just the list's habits that explain that one,
-// with the list's counts and order.
+// Its problem is the list's at its number, and it has just the list's findings that explain that
+// one, with the list's counts and order.
 pub spec fn Viewing.is_from(self, entries: [Entry]) -> Bool {
   @index < entries.size
     and @entry == entries[@index]
     and @findings
-      == diagnosis.findings(entries).filter(found => @entry.is_explained_by(:single(found.habit)))
+      == diagnosis.findings(entries).filter(found => @entry.is_explained_by(found.method))
 }
 
 pub fn Viewing.new(entries: [Entry], index: Size) -> Viewing {
@@ -49,17 +49,16 @@ pub fn Viewing.new(entries: [Entry], index: Size) -> Viewing {
   claim result.choice == 0 and result.replay.at == 0 and not result.is_playing
 
   entry = entries[index]
-  findings =
-    diagnosis.findings(entries).filter(found => entry.is_explained_by(:single(found.habit)))
+  findings = diagnosis.findings(entries).filter(found => entry.is_explained_by(found.method))
   (replay, sheet) = prepare(entry.problem, findings.first())
   Viewing { index, entry, findings, choice: 0, replay, sheet }
 }
 
-// The habit that's named beside the replay.
+// The habit or pair that's named beside the replay.
 pub fn Viewing.finding(self) -> Finding? {
   claim is_replay_of(@replay, @entry.problem, result)
   claim if result is some(found) {
-    @entry.is_explained_by(:single(found.habit)) and not @replay.wrong.is_empty()
+    @entry.is_explained_by(found.method) and not @replay.wrong.is_empty()
   }
 
   @findings.get(@choice)
@@ -119,12 +118,7 @@ fn prepare(problem: Problem, finding: Finding?) -> (Replay, Sheet) {
   claim is_replay_of(result.0, problem, finding) and result.0.at == 0
 
   right = steps_of(problem, :right)
-  wrong: List<Step> = if finding is some(found) {
-    steps_of(problem, :single(found.habit))
-  } else {
-    []
-  }
-
+  wrong: List<Step> = if finding is some(found) { steps_of(problem, found.method) } else { [] }
   sheet = Sheet.around(right, wrong)
   (Replay(right, wrong), sheet)
 }
