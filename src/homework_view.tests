@@ -1,6 +1,6 @@
 // Compares the whole of the first screen with a plain list, which the plain model marks.
 import random
-import ./fake_screen { Screen, down, end, erase_line, escape, squeezed, up }
+import ./fake_screen { Screen, down, end, erase_line, escape, panel_rows, squeezed, up }
 import ./habit { Habit }
 import ./helpers { drawn_questions }
 import ./plain_model { Question, fewest_habits, habits_of }
@@ -100,12 +100,6 @@ fn Model.habit_rows(self) -> List<Text> {
 }
 
 fn listed(numbers: [Int]) -> Text { numbers.map(n => "#{n}").join(" ") }
-
-// The rows that aren't blank in the panel that has this title.
-fn panel_rows(screen: Str, title: Str) -> List<Text> {
-  inside = (screen.cut_text("╭ {title}").1 else panic("there's no {title}")).cut_text("╰").0
-  inside.lines()[1..].map(line => squeezed(line.replace("│", ""))).filter(row => not row.is_empty())
-}
 
 fn check_list(edit screen: Screen, model: Model) {
   frame = screen.frame()

@@ -176,6 +176,38 @@ test "each habit plays as far as its parting, where nothing but c goes on" {
     Question { first: 7502, operator: :divided_by, second: 3 },
   ].first_where(one => one.answer(method) != one.right_answer())
     else panic("the habit does no harm")
+  play_to_parting(question, method)
+}
+
+// A pair is only ever suggested for an answer that no single habit gives.
+fn calls_for(question: Question, pair: Method) -> Bool {
+  written = question.answer(pair) else return false
+  plain_model.fewest_habits(question.methods_explaining(written)).has(pair)
+}
+
+test "each pair that can be needed plays as far as its parting too" {
+  questions = [
+    Question { first: 5203, operator: :minus, second: 1768 },
+    Question { first: 602_030, operator: :minus, second: 178_456 },
+    Question { first: 9087, operator: :times, second: 79 },
+    Question { first: 10_107, operator: :times, second: 3 },
+    Question { first: 7502, operator: :divided_by, second: 3 },
+    Question { first: 14_161, operator: :divided_by, second: 2 },
+  ]
+
+  var played = 0
+  for pair in plain_model.methods().filter(method => method is :pair(_)) {
+    question = questions.first_where(one => calls_for(one, pair)) else continue
+    play_to_parting(question, pair)
+    played += 1
+  }
+
+  // The other 21 always give what one of their habits gives alone, as when a child who never
+  // borrows also has a habit about borrowing.
+  expect played == 72 - 21
+}
+
+fn play_to_parting(question: Question, method: Method) {
   written = question.answer(method) else panic("the model got stuck")
   var (screen, model) = open(question, written)
   while model.methods[model.choice] != method { press_both("\t", edit screen, edit model) }
