@@ -62,6 +62,10 @@ pub fn Entry.speaks_against(self, method: Method) -> Bool {
   claim result
     == (is_exact(@problem, @written.answer()) and @problem.answer(method) != @written.answer())
 
+  prove if not method.affects(@problem.operator) { @problem.answer(method) == @right } by {
+    one_exact_answer(@problem, @problem.answer(method) else @right, @right)
+  }
+
   @is_right() and not @agreeing.has(method)
 }
 
@@ -97,6 +101,13 @@ pub fn findings(entries: [Entry]) -> List<Finding> {
     )
   }
 
+  // Holding pairs back never leaves a parent with no help for an answer that something explains.
+  claim every entry in entries {
+    every method: Method {
+      if entry.is_explained_by(method) { result.any(found => entry.is_explained_by(found.method)) }
+    }
+  }
+
   // No habit or pair is suggested twice.
   claim every j in 0..result.size {
     every i in 0..j { result[i].method != result[j].method }
@@ -111,14 +122,42 @@ pub fn findings(entries: [Entry]) -> List<Finding> {
     result.is_empty()
   }
 
-  Method.all()
-    .filter(method => entries.any(entry => entry.calls_for(method)))
-    .map(method => Finding {
-      method,
-      explained: entries.count(entry => entry.is_explained_by(method)),
-      against: entries.count(entry => entry.speaks_against(method)),
-    })
-    .sorted_by(found => (-found.explained, found.against))
+  methods = Method.all()
+  var supported = List<Finding>()
+  for at, method in methods {
+    invariant every i in 0..at {
+      if entries.any(entry => entry.calls_for(methods[i])) {
+        supported.any(found => found.method == methods[i])
+      }
+    }
+
+    invariant every found in supported {
+      entries.any(entry => entry.calls_for(found.method))
+        and found.explained == entries.count(entry => entry.is_explained_by(found.method))
+        and found.against == entries.count(entry => entry.speaks_against(found.method))
+    }
+
+    invariant every found in supported {
+      every i in at..methods.size { found.method.comes_before(methods[i]) }
+    }
+
+    invariant every j in 0..supported.size {
+      every i in 0..j { supported[i].method.comes_before(supported[j].method) }
+    }
+
+    if not entries.any(entry => entry.calls_for(method)) { continue }
+
+    explained = entries.count(entry => entry.is_explained_by(method))
+    against = entries.count(entry => entry.speaks_against(method))
+    supported.push(Finding { method, explained, against })
+  }
+
+  ranked = supported.sorted_by(found => (-found.explained, found.against))
+  prove every method: Method {
+    if entries.any(entry => entry.calls_for(method)) { ranked.any(found => found.method == method) }
+  }
+
+  ranked
 }
 
 proof fn one_exact_answer(problem: Problem, a: Answer, b: Answer) {

@@ -50,12 +50,34 @@ pub fn Method.all() -> List<Method> {
     every i in 0..j { result[i].comes_before(result[j]) }
   }
 
+  prove every habit: Habit { Habit.all[Int(habit)] == habit }
   var methods = [Method.right] + Habit.all.map(habit => Method.single(habit))
-  for first in Habit.all {
-    for second in Habit.all {
+  prove every habit: Habit { methods[1 + Int(habit)] == :single(habit) }
+  for row, first in Habit.all {
+    invariant lists_up_to(methods, row, 0)
+
+    for column, second in Habit.all {
+      invariant lists_up_to(methods, row, column)
+
       if Pair(first, second) is some(pair) { methods.push(:pair(pair)) }
     }
   }
 
   methods
+}
+
+// The list is in order, and lacks just the pairs from this row and column of a table of them on.
+spec fn lists_up_to(methods: [Method], row: Int, column: Int) -> Bool {
+  (every j in 0..methods.size {
+    every i in 0..j { methods[i].comes_before(methods[j]) }
+  })
+    and (every method in methods { is_reached(method, row, column) })
+    and every method: Method {
+      if is_reached(method, row, column) { methods.has(method) }
+    }
+}
+
+spec fn is_reached(method: Method, row: Int, column: Int) -> Bool {
+  :pair(pair) = method else return true
+  Int(pair.first) < row or (Int(pair.first) == row and Int(pair.second) < column)
 }
