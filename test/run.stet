@@ -13,6 +13,13 @@ fn wait_for(terminal: net.Conn, edit screen: tui.Pane, text: Str) {
   }
 }
 
+fn expect_within_a_second(terminal: net.Conn, edit screen: tui.Pane, keys: Str, text: Str) {
+  start = Clock.monotonic()
+  terminal.add(keys.bytes)
+  wait_for(terminal, edit screen, text)
+  if Clock.monotonic() - start > 1s { panic("it took more than a second to show {text}") }
+}
+
 fn main() {
   program = settings.program("PROGRAM") else panic("PROGRAM isn't set")
   options = exec.Start {
@@ -50,10 +57,19 @@ fn main() {
     wait_for(terminal, edit screen, "Child wrote")
   }
 
-  // A habit's answer may be twice as long as the problem, or begin with any number of zeros.
+  // Every pair is tried on an answer that nothing explains, and no later key has to wait for that.
+  terminal.add("\x1b[200~{"9876543210".repeat(10)} x {"1234567809".repeat(10)} = 5\x1b[201~".bytes)
+  wait_for(terminal, edit screen, "809 = 5")
+  expect_within_a_second(terminal, edit screen, "\r", "no habit fits")
+  expect_within_a_second(terminal, edit screen, "{"1\x7f".repeat(20)}6x7=42\r\r", "6 × 7")
+
+  // A habit's or a pair's answer may be twice as long as the problem, or begin with any number of
+  // zeros.
   for (line, parting, last, words) in [
     ("1{"0".repeat(300)}3 - 5 = {"10".repeat(300)}8", 4, 606, "gives 101010"),
     ("{"1".repeat(300)}6 / 2 = {"0".repeat(300)}3", 2, 1202, "gives 3."),
+    ("{"1".repeat(300)}6 / 2 = 3{"0".repeat(300)}", 2, 1202, "gives 3000"),
+    ("{nines} x {nines} = 24{"3".repeat(300)}00", 4, 90903, "gives 2433"),
   ] {
     terminal.add("\x1b[200~{line}\x1b[201~\r\r\r\x1b[F".bytes)
     wait_for(terminal, edit screen, "Step {parting} of {last}. The workings part here.")
