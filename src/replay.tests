@@ -1,5 +1,5 @@
 import ./habit { Habit }
-import ./helpers { entry_of, method_of, problem_of }
+import ./helpers { all_methods, entry_of, method_of, problem_of }
 import ./problem { Operator, Problem }
 import ./working
 
@@ -46,11 +46,11 @@ test "a working that's alone runs to its end" {
 test "a wrong answer's paper parts from the right one's" (a: u32, b: u16, operator: Operator) {
   problem = problem_of(a, operator, b)
   right = steps_of(problem, none)
-  for habit in Habit.all {
-    answer = problem.answer(:single(habit)) else continue
+  for method in all_methods(operator) {
+    answer = problem.answer(method) else continue
     if answer == problem.answer(:right) { continue }
 
-    replay = Replay(right, steps_of(problem, habit))
+    replay = Replay(right, (working.of(problem, method) else panic("it got stuck")).steps)
     at = replay.parting else panic("they never part")
     expect 0 < at < min(replay.right.size, replay.wrong.size)
     expect paper.after(replay.right[..at]) == paper.after(replay.wrong[..at])
