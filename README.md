@@ -17,6 +17,14 @@ right method, up to the step where they part.
     ╰──────────────────────────────────────╯╰──────────────────────────────────────╯
      Step 3 of 8. The workings part here.
 
+It also tries two habits at once, in the 72 pairs that can go together. Pairs match by luck more
+easily, so one is only suggested while it explains an answer that no single habit does. For
+47 × 36 = 363, the list says:
+
+    Forgets to add the carry
+    + Doesn't move later rows to the left
+      explains 1 of 1 problem: #1
+
 ## Running it
 Build it with `stet build`, and run `tmp/main` in a terminal, at best 80 by 24 or larger. Type each
 problem with the answer that your child wrote, and press Enter. A blank line or Esc ends the typing.
@@ -39,43 +47,49 @@ problem with the answer that your child wrote, and press Enter. A blank line or 
 | → or Enter, ← | one step on, or back |
 | Home, End | to the start, or as far on as it goes |
 | c | carry on from where the workings part |
-| Tab | the next habit that fits, and then the right way alone |
+| Tab | the next suggested habit or pair that fits, and then the right way alone |
 | ↑ ↓ < > | scroll a working that doesn't fit |
 | Esc | back to the list |
 
 Numbers may be of any length, but a replay's memory grows with the product of the two lengths: about
-90 MB for 300 digits times 300, and 1 GB for 1,000 times 1,000.
+90 MB for 300 digits times 300, and 1 GB for 1,000 times 1,000. Marking an answer takes about 20 ms
+for 100 digits times 100, and 2 seconds for 1,000 times 1,000.
 
 ## What's proved
 For numbers of any length, as long as memory lasts:
 - The right method always finishes, with the exact difference, product, or quotient and remainder.
   No method, right or wrong, can crash or run forever.
 - An answer is marked right exactly when it is right.
-- A habit explains a problem exactly when the child's answer is wrong, the habit's method gives the
+- A habit or a pair explains a problem exactly when the child's answer is wrong, its method gives the
   same number and remainder, and any extra zeros that the child wrote suit it:
   - Zeros at the front suit it if the answer has no more digits than the method writes. A quotient
     that isn't written backwards may also have a 0 for each first digit that the method passes over.
   - "r 0" suits it unless the method leaves off a remainder that isn't 0. Only "Leaves off the
-    remainder" and "Divides each digit" ever do.
-- With a one-digit divisor, "Divides each digit" gives each digit of the dividend divided alone, and
-  no remainder.
-- The habits that are suggested are exactly those that explain at least one problem, and each one's
-  count is the number that it explains.
-- No habit is suggested twice. Those that explain more come first, and in a tie, those that would
-  have spoiled fewer right answers.
+    remainder" and "Divides each digit" ever do, alone or in a pair.
+- With a one-digit divisor, "Divides each digit" by itself gives each digit of the dividend divided
+  alone, and no remainder.
+- The single habits that are suggested are exactly those that explain at least one problem, whatever
+  pairs there are.
+- A pair is suggested exactly when it explains a problem that no single habit does. So if a habit or
+  a pair explains an answer, then something that explains it is suggested.
+- Each suggestion's count is the number of problems that it explains.
+- No habit or pair is suggested twice. Those that explain more come first, and in a tie, those that
+  would have spoiled fewer right answers. After that, single habits come before pairs, and each go
+  by the order of src/habit.stet.
 - Entering a line that can be read adds its problem, or replaces the one being changed. Deleting
   removes the selected problem. Neither loses or changes any other, and a line that's refused changes
   no problem at all.
-- A replay opens at the first step of the selected problem, with just the habits that explain it,
-  and its counts are the list's. It has that problem's right working, and that of the chosen habit,
-  and the side that's titled "The right way" is given the right one.
+- A replay opens at the first step of the selected problem, with just the suggestions that explain
+  it, and its counts and order are the list's. It has that problem's right working, and that of the
+  chosen habit or pair, and the side that's titled "The right way" is given the right one.
 - The parting is the first step at which two workings write something different. Stepping on, or
   skipping ahead, goes as far as that and no further. No playing, and no key but c, goes past it.
 - Each side's paper is drawn from all of its steps so far, and from no later one.
 
 ## Where the proofs stop
 - Apart from that one case of dividing each digit, they take each habit's method as it's written, and
-  don't say that it does what its title says.
+  don't say that it does what its title says. The same goes for which habits make a pair, and for
+  what happens where two meet.
 - They say which workings a replay has, but not what marks and words are in those. Nor do they rule
   out a crash in laying a working out or drawing it. That's the assumption that `stet prove` lists:
   that `working.of` returns.
@@ -86,19 +100,20 @@ For numbers of any length, as long as memory lasts:
 
 ## What's only tested
 The drawn problems mostly have up to eight digits, and are rich in 0s and 1s.
-- That each habit's method does what its title says. Its answers are compared with some worked by
-  hand, and on drawn problems with a plain model, src/plain_model.tests.
-- The paper and the words, for the right method and every habit. On drawn problems, a test follows
-  each step's words on a page of its own, checks each number that's said, and compares every square,
-  including the small carries and borrows. A wrong answer's paper has to part from the right one's.
-  Each paper has to read as its method's answer, with no digit written over another.
-- That the list shows the proved results. Its marks, counts, problem numbers and order of habits are
-  compared with a plain list's, after each of a drawn run of adds, edits and deletes.
+- That each habit's method does what its title says, alone and in each pair. Its answers are compared
+  with some worked by hand, and on drawn problems with a plain model, src/plain_model.tests. That
+  also has its own list of the pairs.
+- The paper and the words, for the right method and every habit and pair. On drawn problems, a test
+  follows each step's words on a page of its own, checks each number that's said, and compares every
+  square, including the small carries and borrows. A wrong answer's paper has to part from the right
+  one's. Each paper has to read as its method's answer, with no digit written over another.
+- That the list shows the proved results. Its marks, counts, problem numbers and order of suggestions
+  are compared with a plain list's, after each of a drawn run of adds, edits and deletes.
 - That a replay shows them. Its titles, step number, papers and words are compared with a model's,
-  after drawn keys and waits, and each habit is played as far as its parting. These and the list's
-  comparisons use a screen that's large enough for everything.
-- That a habit's paper shows the zeros at the front, and the remainder that's left off, which the
-  proof finds in its method.
+  after drawn keys and waits, and each habit, and each pair that can be needed, is played as far as
+  its parting. These and the list's comparisons use a screen that's large enough for everything.
+- That a habit's or a pair's paper shows the zeros at the front, and the remainder that's left off,
+  which the proof finds in its method.
 - Scrolling, on drawn windows, and that it keeps each step in sight where there's room. Small screens
   and highlights have only a few examples.
 - Reading a typed line, and printing numbers.
