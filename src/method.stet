@@ -50,9 +50,7 @@ pub fn Method.all() -> List<Method> {
     every i in 0..j { result[i].comes_before(result[j]) }
   }
 
-  prove every habit: Habit { Habit.all[Int(habit)] == habit }
   var methods = [Method.right] + Habit.all.map(habit => Method.single(habit))
-  prove every habit: Habit { methods[1 + Int(habit)] == :single(habit) }
   for row, first in Habit.all {
     invariant lists_up_to(methods, row, 0)
 
