@@ -1,12 +1,11 @@
 # Notes
 
 ## Open questions about the spec
-1. Can "Borrows without reducing the next column" borrow in the leftmost column? Alone it never has
-   to, but "Jumps over 0s to borrow" can leave that column too small. For now it does, since it never
-   needs a lender, so that pair gives 3000 − 2099 = 9011 and isn't stuck.
-2. Does "Leaves 0s out of the quotient" leave out the first 0s that "Divides each digit" writes? For
-   now it doesn't, since alone it only leaves out a 0 that follows another digit. So that pair's
-   paper for 1416 ÷ 2 reads 0 2 3, and both 23 and 023 fit it.
+1. May Tab land past the step where the next habit's or pair's workings part? The ticket has Tab keep
+   the step number, but rule 8 lets nothing but c pass a parting. For now rule 8 wins, and Tab stops
+   at that parting. So for 80 ÷ 4 = 2, Tab from step 5 shows "Writes the quotient from right to left"
+   at step 2, where it parts. That's so even if c was pressed for another habit, since each has its
+   own parting, and only the step that's now shown counts.
 
 ## Rules that must always hold
 1. The right working ends in the exact answer, including any remainder, however long the numbers are.
@@ -30,6 +29,8 @@
     habit gives, and it's never suggested twice.
 12. Rules 3 to 6, 8 and 10, about a habit's blame, count, paper and parting, hold for a pair too.
 13. Pairs never hide or change a single habit that would have been suggested.
+14. After Tab, the screen shows just what stepping by hand to that step of that replay would show.
+15. Tab never moves me on to a later step than I was at.
 
 ## Other rules
 - Only whole numbers are taken. Commas are allowed between groups of three digits.
@@ -70,6 +71,10 @@
 - In a column that's too small, a habit about a 0 on top goes first, and then one that avoids
   borrowing. Only if neither applies is there a borrow. If the next column then holds a 0, a habit
   about borrowing from or across 0s goes before borrowing without reducing.
+- Borrowing without reducing may borrow in the leftmost column, so its pair with jumping over 0s
+  gives 3000 − 2099 = 9011.
+- Leaving 0s out keeps the first 0s that dividing each digit writes, so both 23 and 023 fit that pair
+  for 1416 ÷ 2.
 - If the carry is added first, the habit about multiplying by 0 looks at the two numbers that are
   then multiplied.
 - A quotient that's written from right to left has just the digits that the other habit would write,
@@ -99,4 +104,8 @@
   see the child's answer come out.
 - A paper that doesn't fit scrolls to show what the latest step wrote, or what it read if it wrote
   nothing, or as much of that as there's room for. Each side follows its own step.
-- A replay opens paused. Playing takes a step every two seconds, and a step by hand pauses it.
+- A replay opens paused at step 1, with the likeliest suggestion. Playing takes a step every two
+  seconds, and a step by hand pauses it.
+- Tab keeps the step number. If the new replay parts before that step, it shows the parting, and
+  otherwise, if it has too few steps, its last one. No place is remembered for each habit.
+- Tab pauses the playing, and drops any scrolling by hand. It does nothing if no habit or pair fits.
