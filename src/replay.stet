@@ -70,6 +70,9 @@ pub fn Replay.advance_all_the_way(edit self) {
   @at = if @is_past_parting() { @last() } else { @parting else @last() }
 }
 
+// Stops at the parting or the end, if that comes before `step`.
+pub fn Replay.skip_to(edit self, step: Size) { @at = min(step, @parting else @last()) }
+
 // This is the only way past the parting.
 pub fn Replay.carry_on(edit self) {
   claim identical(self, Replay { ..old self, at: @at })

@@ -50,13 +50,20 @@ fn Model.play(edit self) {
   if @at < @stop() { @seconds_left = 2 }
 }
 
+// Tab shows what stepping on by hand would, from the start of the next replay.
+fn Model.choose_next(edit self) {
+  steps_taken = @at
+  @choose((@choice + 1) % (@methods.size + 1))
+  for _ in 0..steps_taken { @press(right) }
+}
+
 fn Model.press(edit self, key: Str) {
   if key == right or key == "\r" { @go_to(min(@at + 1, @stop())) }
   if key == left { @go_to(max(@at - 1, 0)) }
   if key == home { @go_to(0) }
   if key == end { @go_to(@stop()) }
   if key == "c" and @parting == @at { @go_to(@at + 1) }
-  if key == "\t" and not @methods.is_empty() { @choose((@choice + 1) % (@methods.size + 1)) }
+  if key == "\t" and not @methods.is_empty() { @choose_next() }
   if key == " " {
     if @seconds_left is none { @play() } else { @seconds_left = none }
   }

@@ -104,13 +104,17 @@ pub fn Viewing.play_step(edit self) {
   @is_playing = @replay.can_advance()
 }
 
+// Keeps the step number, if stepping on from the start of the new replay gets that far.
 pub fn Viewing.choose_next(edit self) {
   claim @choice == if old @choice == @findings.size { 0 } else { old @choice + 1 }
-  claim @replay.at == 0 and not @is_playing
+  claim @replay.at == min(old @replay.at, @replay.parting else @replay.last())
+  claim not @is_playing and @scroll is none
 
+  step = @replay.at
   (@is_playing, @scroll) = (false, none)
   @choice = (@choice + 1) % (@findings.size + 1)
   (@replay, @sheet) = prepare(@entry.problem, @findings.get(@choice))
+  @replay.skip_to(step)
 }
 
 // Both workings get the same sheet, so that their columns can be compared by eye.
