@@ -118,6 +118,11 @@ test "a pair has to suit the zeros that the child wrote" {
   expect methods_for(each("177 / 2 = 83 r 0", "177 / 2 = 0083", "176 / 2 = 0330")) == []
 }
 
+test "leaving 0s out keeps the first 0 of dividing each digit, which a child may leave off" {
+  expect methods_for("1416 / 2 = {each("23", "023")}")
+    == [method_of(:skips_zeros, :divides_each_digit)]
+}
+
 test "what only two rivals would give isn't explained" { expect methods_for("98 x 9 = 997") == [] }
 
 test "a pair is suggested only while it's needed, and then counts all that it explains" {
