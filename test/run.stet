@@ -65,17 +65,24 @@ fn main() {
 
   // A habit's or a pair's answer may be twice as long as the problem, or begin with any number of
   // zeros.
-  for (line, parting, last, words) in [
-    ("1{"0".repeat(300)}3 - 5 = {"10".repeat(300)}8", 4, 606, "gives 101010"),
-    ("{"1".repeat(300)}6 / 2 = {"0".repeat(300)}3", 2, 1202, "gives 3."),
-    ("{"1".repeat(300)}6 / 2 = 3{"0".repeat(300)}", 2, 1202, "gives 3000"),
-    ("{nines} x {nines} = 24{"3".repeat(300)}00", 4, 90903, "gives 2433"),
+  for (line, parting, last, last_alone, words) in [
+    ("1{"0".repeat(300)}3 - 5 = {"10".repeat(300)}8", 4, 606, 606, "gives 101010"),
+    ("{"1".repeat(300)}6 / 2 = {"0".repeat(300)}3", 2, 1202, 1202, "gives 3."),
+    ("{"1".repeat(300)}6 / 2 = 3{"0".repeat(300)}", 2, 1202, 1202, "gives 3000"),
+    ("{nines} x {nines} = 24{"3".repeat(300)}00", 4, 90903, 90903, "gives 2433"),
   ] {
     terminal.add("\x1b[200~{line}\x1b[201~\r\r\r\x1b[F".bytes)
     wait_for(terminal, edit screen, "Step {parting} of {last}. The workings part here.")
     terminal.add("c\x1b[F".bytes)
     wait_for(terminal, edit screen, "Step {last} of {last}. They parted at step {parting}.")
     wait_for(terminal, edit screen, words)
+
+    // Tab stays at the end for the right way alone, and then comes round to the parting.
+    terminal.add("\t".bytes)
+    wait_for(terminal, edit screen, "This is the right way by itself.")
+    wait_for(terminal, edit screen, "Step {last_alone} of {last_alone}.")
+    terminal.add("\t".bytes)
+    wait_for(terminal, edit screen, "Step {parting} of {last}. The workings part here.")
     terminal.add("\x1b".bytes)
     wait_for(terminal, edit screen, "Child wrote")
   }
