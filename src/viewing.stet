@@ -67,8 +67,9 @@ pub fn Viewing.finding(self) -> Finding? {
 // What a parent can do to a replay by hand.
 pub type Action = advance | advance_all_the_way | carry_on | go_back | restart
 
+// Each habit or pair has its own parting, so having passed another's doesn't count.
 pub spec fn passes_parting(from: Viewing, to: Viewing) -> Bool {
-  not from.replay.is_past_parting() and to.replay.is_past_parting()
+  to.replay.is_past_parting() and (to.choice != from.choice or not from.replay.is_past_parting())
 }
 
 // Taking a step by hand pauses the playing.
@@ -109,6 +110,9 @@ pub fn Viewing.choose_next(edit self) {
   claim @choice == if old @choice == @findings.size { 0 } else { old @choice + 1 }
   claim @replay.at == min(old @replay.at, @replay.parting else @replay.last())
   claim not @is_playing and @scroll is none
+
+  // A parent is never moved on to a later step, nor beyond the one where the habit first shows.
+  claim @replay.at <= old @replay.at and not @replay.is_past_parting()
 
   step = @replay.at
   (@is_playing, @scroll) = (false, none)
