@@ -47,9 +47,17 @@ problem with the answer that your child wrote, and press Enter. A blank line or 
 | → or Enter, ← | one step on, or back |
 | Home, End | to the start, or as far on as it goes |
 | c | carry on from where the workings part |
-| Tab | the next suggested habit or pair that fits, and then the right way alone |
+| Tab | the next suggested habit or pair that fits, and then the right way alone, at the same step |
 | ↑ ↓ < > | scroll a working that doesn't fit |
 | Esc | back to the list |
+
+Tab pauses the playing, drops any scrolling by hand, and keeps the step number, so that you can
+compare one step across the habits. It goes back in two cases:
+- If the next habit or pair parts from the right way at an earlier step, Tab shows that one, since
+  only c goes past a parting.
+- Otherwise, if the new replay has too few steps, Tab shows its last.
+
+No place is remembered for each habit, and a replay that's opened from the list starts at step 1.
 
 Numbers may be of any length, but a replay's memory grows with the product of the two lengths: about
 90 MB for 300 digits times 300, and 1 GB for 1,000 times 1,000. Marking an answer takes about 20 ms
@@ -84,7 +92,10 @@ For numbers of any length, as long as memory lasts:
   chosen habit or pair, and the side that's titled "The right way" is given the right one.
 - The parting is the first step at which two workings write something different. Stepping on, or
   skipping ahead, goes as far as that and no further. No playing, and no key but c, goes past it.
-- Each side's paper is drawn from all of its steps so far, and from no later one.
+- Changing to the next habit or pair, or to the right way alone, keeps the step number, unless the new
+  replay parts or ends sooner, and then it's at that step. So it never moves on to a later step, or
+  past a parting. It leaves the replay paused, with no scrolling by hand.
+ from all of its steps so far, and from no later one.
 
 ## Where the proofs stop
 - Apart from that one case of dividing each digit, they take each habit's method as it's written, and
@@ -95,8 +106,8 @@ For numbers of any length, as long as memory lasts:
   that `working.of` returns.
 - They begin after a line has been read, and end before anything is put in the screen's cells. They
   take the terminal library's word for which key was pressed.
-- They say what adding, changing, deleting and stepping do, but not that each key does the one that
-  it should. Nor do they cover the 8 in "explains 3 of 8 problems".
+- They say what adding, changing, deleting, stepping and changing the habit do, but not that each
+  key does the one that it should. Nor do they cover the 8 in "explains 3 of 8 problems".
 
 ## What's only tested
 The drawn problems mostly have up to eight digits, and are rich in 0s and 1s.
@@ -112,7 +123,9 @@ The drawn problems mostly have up to eight digits, and are rich in 0s and 1s.
 - That a replay shows them. Its titles, step number, papers and words are compared with a model's,
   after drawn keys and waits, and each habit, and each pair that can be needed, is played as far as
   its parting. These and the list's comparisons use a screen that's large enough for everything.
-- That a habit's or a pair's paper shows the zeros at the front, and the remainder that's left off,
+- That after Tab the screen shows what stepping there by hand would. That's how the replay's model
+  gets there. One example also compares the scrolling and the highlights.
+ at the front, and the remainder that's left off,
   which the proof finds in its method.
 - Scrolling, on drawn windows, and that it keeps each step in sight where there's room. Small screens
   and highlights have only a few examples.
