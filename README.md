@@ -60,8 +60,9 @@ compare one step across the habits. It goes back in two cases:
 No place is remembered for each habit, and a replay that's opened from the list starts at step 1.
 
 Numbers may be of any length, but a replay's memory grows with the product of the two lengths: about
-90 MB for 300 digits times 300, and 1 GB for 1,000 times 1,000. Marking an answer takes about 20 ms
-for 100 digits times 100, and 2 seconds for 1,000 times 1,000.
+90 MB for 300 digits times 300, and 1 GB for 1,000 times 1,000, or about twice that with a habit
+beside it. Marking an answer takes about 20 ms for 100 digits times 100, and 2 seconds for 1,000
+times 1,000.
 
 ## What's proved
 For numbers of any length, as long as memory lasts:
