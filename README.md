@@ -65,10 +65,13 @@ beside it. Marking an answer takes about 20 ms for 100 digits times 100, and 2 s
 times 1,000.
 
 ## What's proved
-For numbers of any length, as long as memory lasts:
+These rules hold for numbers of any length, as long as memory lasts. They're proved of what the
+program works out. That the screen shows it, and that each key does its job, is only tested.
+
+Answers:
 - The right method always finishes, with the exact difference, product, or quotient and remainder.
-  No method, right or wrong, can crash or run forever.
-- An answer is marked right exactly when it is right.
+  Working out an answer, rightly or with any habit or pair, can't crash or run forever.
+- An answer is judged right exactly when it is right.
 - A habit or a pair explains a problem exactly when the child's answer is wrong, its method gives the
   same number and remainder, and any extra zeros that the child wrote suit it:
   - Zeros at the front suit it if the answer has no more digits than the method writes. A quotient
@@ -76,42 +79,49 @@ For numbers of any length, as long as memory lasts:
   - "r 0" suits it unless the method leaves off a remainder that isn't 0. Only "Leaves off the
     remainder" and "Divides each digit" ever do, alone or in a pair.
 - With a one-digit divisor, "Divides each digit" by itself gives each digit of the dividend divided
-  alone, and no remainder.
-- The single habits that are suggested are exactly those that explain at least one problem, whatever
-  pairs there are.
+  alone, and no remainder. That this habit is tried on your child's divisions is only tested.
+
+Suggestions:
+- A single habit is suggested exactly when it explains at least one problem.
 - A pair is suggested exactly when it explains a problem that no single habit does. So if a habit or
   a pair explains an answer, then something that explains it is suggested.
 - Each suggestion's count is the number of problems that it explains.
 - No habit or pair is suggested twice. Those that explain more come first, and in a tie, those that
-  would have spoiled fewer right answers. After that, single habits come before pairs, and each go
-  by the order of src/habit.stet.
+  would have spoiled fewer right answers. After that, single habits come before pairs, and both
+  follow the order of src/habit.stet.
+
+The list:
 - Entering a line that can be read adds its problem, or replaces the one being changed. Deleting
   removes the selected problem. Neither loses or changes any other, and a line that's refused changes
-  no problem at all.
-- A replay opens at the first step of the selected problem, with just the suggestions that explain
-  it, and its counts and order are the list's. It has that problem's right working, and that of the
-  chosen habit or pair, and the side that's titled "The right way" is given the right one.
-- The parting is the first step at which two workings write something different. Stepping on, or
-  skipping ahead, goes as far as that and no further. No playing, and no key but c, goes past it.
-- Changing to the next habit or pair, or to the right way alone, keeps the step number, unless the new
-  replay parts or ends sooner, and then it's at that step. So it never moves on to a later step, or
-  past a parting. It leaves the replay paused, with no scrolling by hand.
- from all of its steps so far, and from no later one.
+  no problem at all. That the one being changed is the one that you selected is only tested.
+
+Replays:
+- A replay opens at the first step of the selected problem. It offers just the suggestions that
+  explain that problem, with the same counts and in the same order as the list.
+- It has that problem's right working, and that of the chosen habit or pair. The side that's titled
+  "The right way" is given the right one.
+- The workings part at the first step where they write something different. Stepping, skipping ahead
+  and playing all stop there. Only the key c goes past it.
+- Changing to the next habit or pair, or to the right way alone, keeps the step number. If the new
+  replay parts or ends sooner, it goes back to that step. So it never moves on to a later step, or
+  past a parting. It also pauses the playing, and drops any scrolling by hand.
+- The code that draws a side's paper is given all of that side's steps so far, and no later one.
 
 ## Where the proofs stop
-- Apart from that one case of dividing each digit, they take each habit's method as it's written, and
-  don't say that it does what its title says. The same goes for which habits make a pair, and for
-  what happens where two meet.
-- They say which workings a replay has, but not what marks and words are in those. Nor do they rule
-  out a crash in laying a working out or drawing it. That's the assumption that `stet prove` lists:
-  that `working.of` returns.
-- They begin after a line has been read, and end before anything is put in the screen's cells. They
-  take the terminal library's word for which key was pressed.
-- They say what adding, changing, deleting, stepping and changing the habit do, but not that each
-  key does the one that it should. Nor do they cover the 8 in "explains 3 of 8 problems".
+- They don't say that a habit does what its title says, apart from that one case of dividing each
+  digit. Nor do they say which operation a habit belongs to, which habits make a pair, or what
+  happens where two meet.
+- They say which workings a replay has, but not what's on their paper or in their words. Nor do they
+  rule out a crash in laying a working out or drawing it. That's why `stet prove` lists an
+  assumption, that `working.of` returns.
+- They begin after a line has been read, and take the terminal library's word for which key was
+  pressed.
+- They don't cover what the screen makes of the results: a mark such as "✓ right" or "✗ 2 habits
+  fit", the problem numbers under a suggestion, or the 8 in "explains 3 of 8 problems".
 
 ## What's only tested
-The drawn problems mostly have up to eight digits, and are rich in 0s and 1s.
+Many tests draw their problems at random. Those mostly have up to eight digits, and are rich in 0s
+and 1s.
 - That each habit's method does what its title says, alone and in each pair. Its answers are compared
   with some worked by hand, and on drawn problems with a plain model, src/plain_model.tests. That
   also has its own list of the pairs.
@@ -126,8 +136,8 @@ The drawn problems mostly have up to eight digits, and are rich in 0s and 1s.
   its parting. These and the list's comparisons use a screen that's large enough for everything.
 - That after Tab the screen shows what stepping there by hand would. That's how the replay's model
   gets there. One example also compares the scrolling and the highlights.
- at the front, and the remainder that's left off,
-  which the proof finds in its method.
+- That a habit's or a pair's paper shows the zeros that its method writes at the front, and that its
+  words name any remainder that's left off.
 - Scrolling, on drawn windows, and that it keeps each step in sight where there's room. Small screens
   and highlights have only a few examples.
 - Reading a typed line, and printing numbers.
