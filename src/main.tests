@@ -2,6 +2,8 @@
 import sockets { FakeSignals }
 import system { FakeEnv, FakeLog, FakeStdin, FakeStdout }
 import unix { FakeTerminal }
+import extra/tui
+import ./fake_screen { escape, home, panel_rows }
 
 with Env = FakeEnv.new(),
   Log = FakeLog.new(),
@@ -35,4 +37,58 @@ test "the terminal is put back after SIGTERM" {
 test "it says so if there's no terminal" {
   Terminal.attached = false
   expect main() == 1 and Log.lines.any(line => line.contains("can't use the terminal"))
+}
+
+// Runs the program on an empty list, and returns what it shows after these bursts of keys, which
+// come a second apart. It has to be still running a second after the last.
+fn screen_after(bursts: [Text]) -> Text {
+  run_as_written()
+  Stdout.out.clear()
+  start = Clock.monotonic()
+  for index, keys in bursts { Stdin.after(1s * index, keys) }
+  Stdin.after(1s * bursts.size, "\x03")
+  expect main() == 130 and Clock.monotonic() - start >= 1s * bursts.size
+
+  var terminal = tui.Pane.new(80, 24, 0)
+  _ = terminal.push(Stdout.out.cut_bytes(leave_full_screen).0)
+  terminal.frame(0).text()
+}
+
+const leave_full_screen = "\x1b[?1049l"
+
+fn alt(key: Str) -> Text { "{escape}{key}" }
+
+fn problem_rows(screen: Str) -> List<Text> { copy panel_rows(screen, "Homework")[1..] }
+
+const two_problems = "503 - 278 = 375\r52 - 38 = 26\r"
+const first_row = "1 503 − 278 375 225 ✗ 1 habit fits"
+const second_row = "2 52 − 38 26 14 ✗ 1 habit fits"
+
+test "Alt-D deletes the next word of the line, and no problem" {
+  expect problem_rows(screen_after(["{two_problems}47 x 36 = 14", home, alt("d"), "48\r"]))
+    == [first_row, second_row, "3 48 × 36 14 1728 ✗ no habit fits"]
+}
+
+test "Alt-Q leaves the line open, and Alt-Backspace deletes its previous word" {
+  typing = "{two_problems}47 x 36 = 14"
+  expect screen_after([typing, alt("q")]) == screen_after([typing])
+  expect problem_rows(screen_after([typing, alt("q"), alt("\x7f"), "1692\r"]))
+    == [first_row, second_row, "3 47 × 36 1692 1692 ✓ right"]
+}
+
+test "Alt-D and Alt-Q do nothing in the list or a replay, which Esc alone still leaves" {
+  (listing, replaying) = ("{two_problems}\r", "{two_problems}\r\r")
+  for keys in [listing, replaying] {
+    expect screen_after([keys, alt(each("d", "q"))]) == screen_after([keys])
+  }
+
+  expect screen_after([replaying, escape]) == screen_after([listing])
+}
+
+test "Alt-B and Alt-F move by a word in a problem that's being changed" {
+  changing = "{two_problems}\re"
+  expect problem_rows(screen_after([changing, alt("b"), alt("d"), "14\r"]))
+    == [first_row, "2 52 − 38 14 14 ✓ right"]
+  expect problem_rows(screen_after([changing, home, alt("f"), alt("f"), "\x7f\x7f26\r"]))
+    == [first_row, "2 52 − 26 26 26 ✓ right"]
 }
