@@ -3,7 +3,7 @@ import sockets { FakeSignals }
 import system { FakeEnv, FakeLog, FakeStdin, FakeStdout }
 import unix { FakeTerminal }
 import extra/tui
-import ./fake_screen { escape, home, panel_rows }
+import ./fake_screen { escape, home, left, panel_rows }
 
 with Env = FakeEnv.new(),
   Log = FakeLog.new(),
@@ -91,4 +91,42 @@ test "Alt-B and Alt-F move by a word in a problem that's being changed" {
     == [first_row, "2 52 − 38 14 14 ✓ right"]
   expect problem_rows(screen_after([changing, home, alt("f"), alt("f"), "\x7f\x7f26\r"]))
     == [first_row, "2 52 − 26 26 26 ✓ right"]
+}
+
+// The keys that lead to each place where a key can be pressed.
+const open_lines: List<Text> = ["{two_problems}47 x 36 = 14", "{two_problems}\re{left}"]
+
+const other_places: List<Text> = [
+  "",
+  "{two_problems}\r",
+  "{two_problems}\r\t",    // The habits have the focus.
+  "{two_problems}\r\r\r",  // A replay, at its parting.
+]
+
+test "Alt with any character does nothing, apart from the line's keys for words" {
+  keys = each(open_lines + other_places)
+  unchanged = screen_after([keys])
+
+  // These take in Enter, Tab, Backspace, Esc and each letter with Ctrl.
+  for key in List.filled_by(128, code => "{Char(u8(code))}") + ["é", "×"] {
+    if open_lines.has(keys) and key is "b" | "d" | "f" | "\x7f" { continue }
+    expect (key, screen_after([keys, alt(key)])) == (key, unchanged)
+  }
+}
+
+test "no other key with Alt closes the line, changes a problem or quits" {
+  keys = each(open_lines + other_places[1..3])
+  rows = problem_rows(screen_after([keys]))
+
+  // A terminal may put Esc before a key's sequence, or else say Alt inside it.
+  sequences = ["A", "B", "C", "D", "H", "F", "2~", "3~", "5~", "6~"].flat_map(code => {
+    inside = if code.ends_with("~") { code.replace("~", ";3~") } else { "1;3{code}" }
+    [alt("\x1b[{code}"), "\x1b[{inside}"]
+  })
+
+  for key in sequences + ["b", "d", "f", "\x7f"].map(letter => alt(letter)) {
+    screen = screen_after([keys, key])
+    expect (key, problem_rows(screen)) == (key, rows)
+    expect (key, screen.contains("back to the list")) == (key, open_lines.has(keys))
+  }
 }
