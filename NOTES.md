@@ -31,6 +31,7 @@
 13. Pairs never hide or change a single habit that would have been suggested.
 14. After Tab, the screen shows just what stepping by hand to that step of that replay would show.
 15. Tab never moves me on to a later step than I was at.
+16. No key that I press with Alt closes my line, changes the list of problems or quits.
 
 ## Other rules
 - Only whole numbers are taken. Commas are allowed between groups of three digits.
@@ -39,6 +40,9 @@
   times 11. Both end in "…", and the paper can still be scrolled.
 - A paste of several problems is joined into one line, and refused.
 - Deleting and quitting don't ask first, and can't be undone.
+- For the line's Alt keys, a word is a run of letters and digits, so a comma or a sign such as − ends
+  one, but x doesn't. Alt with ← or → moves by a word too.
+- Two Escs that arrive together, with nothing behind them, are Alt-Esc, which does nothing.
 - A child's answer is shown with the digits that were typed. Zeros at its front and "r 0" never make
   it wrong, and zeros at the front of a remainder don't matter at all.
 - A child may leave off zeros at the front, so 80 ÷ 4 = 2 fits writing the quotient backwards, which

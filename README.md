@@ -33,6 +33,11 @@ problem with the answer that your child wrote, and press Enter. A blank line or 
     47 x 36 = 1452
     619 / 6 = 13 r 1
 
+| In the line | |
+|-|-|
+| Alt-B, Alt-F | move back or on by a word |
+| Alt-Backspace, Alt-D | delete the previous word, or the next |
+
 | In the list | |
 |-|-|
 | ↑ ↓, Enter | choose a problem, and replay it |
@@ -50,6 +55,10 @@ problem with the answer that your child wrote, and press Enter. A blank line or 
 | Tab | the next suggested habit or pair that fits, and then the right way alone, at the same step |
 | ↑ ↓ < > | scroll a working that doesn't fit |
 | Esc | back to the list |
+
+Alt with any other letter or digit does nothing. A terminal sends Alt as Esc and then the key, so an
+Esc that's followed by another key within 50 ms is taken as Alt with that key. So is one whose next
+key is already waiting, as on a slow connection or while a very long answer is being marked.
 
 Tab pauses the playing, drops any scrolling by hand, and keeps the step number, so that you can
 compare one step across the habits. It goes back in two cases:
@@ -140,4 +149,6 @@ and 1s.
   words name any remainder that's left off.
 - Scrolling, on drawn windows, and that it keeps each step in sight where there's room. Small screens
   and highlights have only a few examples.
+- That no key with Alt closes the line, changes a problem or quits. Every ASCII key is pressed with
+  Alt on each screen, through the program's own main.
 - Reading a typed line, and printing numbers.

@@ -22,9 +22,9 @@ pub fn Screen.frame(edit self) -> tui.Frame {
 // The spaces that keep an equation on one line count as ordinary ones.
 pub fn Screen.text(edit self) -> Text { @frame().text().replace("\u{a0}", " ") }
 
-// Returns the text on the screen after these keys.
+// Returns the text on the screen after these keys. Esc has to come last, or it means Alt.
 pub fn Screen.press(edit self, keys: Str) -> Text {
-  @session.send_keys(keys, uses_alt: false)
+  @session.send_keys(keys)
   @text()
 }
 

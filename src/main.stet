@@ -7,6 +7,7 @@ import screen_io { ScreenIo }
 import terminal
 import extra/term_ui as ui
 import ./app { App }
+import ./keyboard { Keyboard }
 import ./view
 
 // Replays written arithmetic digit by digit, and finds the habit behind a child's wrong answers.
@@ -17,11 +18,12 @@ const time_to_stop = 5s
 
 // Takes over the terminal, runs the view until it ends, and then puts the terminal back.
 fn run_on_screen(edit app: App) -> ui.Ending {
-  options = ui.Options { uses_alt: false }  // A key that follows Esc quickly is still a command.
   (ending, received) = terminal.full_screen(time_to_stop, screen => with ScreenIo = screen.io() {
-    ui.run(edit app, options, (edit draft, edit provider) => with ui.View = edit provider {
-      view.show(edit draft)
-    })
+    with ScreenIo = Keyboard {} {
+      ui.run(edit app, (edit draft, edit provider) => with ui.View = edit provider {
+        view.show(edit draft)
+      })
+    }
   })
 
   // If a signal stopped the program, it exits by that signal once main has returned.

@@ -40,14 +40,15 @@ test "it says so if there's no terminal" {
 }
 
 // Runs the program on an empty list, and returns what it shows after these bursts of keys, which
-// come a second apart. It has to be still running a second after the last.
-fn screen_after(bursts: [Text]) -> Text {
+// come `gap` apart. It has to be still running a second after the last.
+fn screen_after(bursts: [Text], gap: Duration = 1s) -> Text {
   run_as_written()
   Stdout.out.clear()
   start = Clock.monotonic()
-  for index, keys in bursts { Stdin.after(1s * index, keys) }
-  Stdin.after(1s * bursts.size, "\x03")
-  expect main() == 130 and Clock.monotonic() - start >= 1s * bursts.size
+  for index, keys in bursts { Stdin.after(gap * index, keys) }
+  running_time = gap * (bursts.size - 1) + 1s
+  Stdin.after(running_time, "\x03")
+  expect main() == 130 and Clock.monotonic() - start >= running_time
 
   var terminal = tui.Pane.new(80, 24, 0)
   _ = terminal.push(Stdout.out.cut_bytes(leave_full_screen).0)
@@ -91,6 +92,21 @@ test "Alt-B and Alt-F move by a word in a problem that's being changed" {
     == [first_row, "2 52 − 38 14 14 ✓ right"]
   expect problem_rows(screen_after([changing, home, alt("f"), alt("f"), "\x7f\x7f26\r"]))
     == [first_row, "2 52 − 26 26 26 ✓ right"]
+}
+
+test "a word is a run of letters and digits" {
+  (keys, line) = each(
+    (alt("\x7f"), "12x3 = 1,"),
+    ("{home}{alt("d")}", "= 1,036"),
+    ("{alt(left)}{alt(left)}{alt("d")}", "12x3 = ,036"),
+  )
+  expect panel_rows(screen_after(["12x3 = 1,036", keys]), "Add") == [line]
+}
+
+test "Esc is taken as Alt only if the next key comes within 50 ms" {
+  bursts: List<Text> = ["{two_problems}47", escape, "a"]
+  expect panel_rows(screen_after(bursts, gap: 49ms), "Add") == ["47"]
+  expect panel_rows(screen_after(bursts, gap: 51ms), "Add") == ["problem = your child's answer"]
 }
 
 // The keys that lead to each place where a key can be pressed.

@@ -62,7 +62,8 @@ test "letters are typed while a line is open, and are commands after it" {
   var screen = Screen {}
   _ = screen.press("6x7=42\rqd")
   expect screen.app.entries.size == 1 and not screen.session.has_quit()
-  _ = screen.press("{each(escape, "{erase_line}\r")}dq")
+  _ = screen.press(each(escape, "{erase_line}\r"))
+  _ = screen.press("dq")
   expect screen.app.entries.is_empty() and screen.session.has_quit()
 }
 
@@ -274,7 +275,8 @@ test "a pair takes in what single habits explain too, until it's no longer neede
     and second.contains("With the habit (2 of")
   expect screen.press("\t").contains("This is the right way by itself.")
 
-  expect suggestion_rows(screen.press("{escape}{down}{down}d")) == [
+  _ = screen.press(escape)
+  expect suggestion_rows(screen.press("{down}{down}d")) == [
     rows_title,
     "explains 1 of 3 problems: #2",
     carry_title,
@@ -334,7 +336,8 @@ test "an answer that no habit explains gets the right working alone" {
 
 test "Esc goes back to the list, where the same problem is selected" {
   var screen = Screen {}
-  _ = screen.press("s{down}\r{escape}{down}")
+  _ = screen.press("s{down}\r{escape}")
+  _ = screen.press(down)
   expect ui.highlighted_text(screen.frame()).contains("503 − 278")
 }
 
@@ -407,7 +410,7 @@ test "the digit of the quotient at which the workings part is in sight on a shor
 
 test "a screen of any size can be drawn" (columns: u8, rows: u8) {
   var screen = Screen { session: ui.Session.new((columns % 100, rows % 30)) }
-  for keys in ["", "s", "1\r", "{escape}\r", end, "{down}>"] { _ = screen.press(keys) }
+  for keys in ["", "s", "1\r", escape, "\r", end, "{down}>"] { _ = screen.press(keys) }
   expect screen.app.viewing is not none
 }
 

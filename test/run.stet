@@ -42,6 +42,14 @@ fn main() {
   terminal.add("\x1b".bytes)
   wait_for(terminal, edit screen, "Child wrote")
 
+  // Alt-Q and Alt-Esc do nothing, and Alt-Backspace deletes a word.
+  terminal.add("6x7=41\x1bq\x1b\x7f40\x1b\x1b".bytes)
+  wait_for(terminal, edit screen, "6x7=40")
+  _ = tasks.sleep(200ms)  // By now, Esc alone would have closed the line.
+  terminal.add("\x1b\x7f42\r\r".bytes)
+  wait_for(terminal, edit screen, "✓ right")
+  terminal.add("d".bytes)
+
   // There's no limit on a number's length, so try some very long ones.
   nines = "9".repeat(300)
   square = "9".repeat(299) + "8" + "0".repeat(299) + "1"
