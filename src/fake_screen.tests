@@ -43,5 +43,7 @@ pub fn squeezed(text: Str) -> Text { text.words().list().join(" ") }
 // The rows that aren't blank in the panel that has this title, without its scroll bar.
 pub fn panel_rows(screen: Str, title: Str) -> List<Text> {
   inside = (screen.cut_text("╭ {title}").1 else panic("there's no {title}")).cut_text("╰").0
-  inside.lines()[1..].map(line => squeezed(line.replace("│", "").replace("┃", ""))).filter(row => not row.is_empty())
+  inside.lines()[1..]
+    .map(line => squeezed(line.replace("│", "").replace("┃", "")))
+    .filter(row => not row.is_empty())
 }

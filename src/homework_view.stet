@@ -13,6 +13,8 @@ const problem_columns = [
   ui.TableColumn { title: "", width: :fixed(16) },
 ]
 
+pub const habits_name = "habits"
+
 const welcome = """
   Type a few homework problems, each with the answer that your child wrote:
 
@@ -84,7 +86,7 @@ fn habit_list(app: App) {
       )
     }
 
-    ui.scroll_list("habits", findings.size, takes_focus: app.draft is none, index => {
+    ui.scroll_list(habits_name, findings.size, takes_focus: app.draft is none, index => {
       finding_rows(findings[index], app)
     })
   })

@@ -147,7 +147,16 @@ fn check_replays(edit screen: Screen, model: Model) {
   _ = screen.press(escape)
 }
 
-type Action = add | add_refused | change | give_up_change | delete | go_up | go_down | replay
+type Action =
+  | add
+  | add_refused
+  | add_blank
+  | change
+  | give_up_change
+  | delete
+  | go_up
+  | go_down
+  | replay
 
 fn take_action(action: Action, marked: Marked, edit screen: Screen, edit model: Model) {
   match action {
@@ -157,6 +166,7 @@ fn take_action(action: Action, marked: Marked, edit screen: Screen, edit model: 
       model.list.push(marked)
     }
     :add_refused => _ = screen.press("1-2=1\r{escape}")
+    :add_blank => _ = screen.press("a\r")
     :change => {
       // The selection can move while a line is open, and mustn't take the change with it.
       changing = screen.press("e{erase_line}{marked.pasted()}{up}")
@@ -194,5 +204,30 @@ test "after any adds, edits and deletes, the screen shows what a plain list woul
     action = if adds { Action.add } else { Action.all[rng.below(Action.all.size)] }
     take_action(action, drawn_answer(questions, edit rng), edit screen, edit model)
     check_list(edit screen, model)
+  }
+}
+
+test "the habits go to their top after an add, an edit or a delete, and otherwise stay" (
+  seed: u64,
+) {
+  // The screen has room for five rows of habits, which the wheel scrolls without taking the focus.
+  var screen = Screen { session: ui.Session.new((180, 16)) }, model = Model {}
+  wheel_down = "\x1b[<65;10;12M"
+  questions = drawn_questions(seed, 2)
+  actions = Action.all.filter(action => action != :replay)
+  var rng = random.new(seed)
+  for _ in 0..14 {
+    scrolled = screen.press(wheel_down.repeat(rng.below(3)))
+    adds = model.list.is_empty() or rng.chance(0.25)
+    action = if adds { Action.add } else { actions[rng.below(actions.size)] }
+    take_action(action, drawn_answer(questions, edit rng), edit screen, edit model)
+    if model.list.is_empty() { continue }
+
+    in_sight = panel_rows(screen.text(), "Habits")
+    if action is :add | :change | :delete {
+      expect in_sight == model.habit_rows().first_items(5)
+    } else {
+      expect in_sight == panel_rows(scrolled, "Habits")
+    }
   }
 }

@@ -18,6 +18,10 @@ pub fn show(edit app: App) {
     ui.is_pressed(key: :char('c')) returned true
   }
 
+  // Whichever key changes the list, the likeliest habit isn't left out of sight.
+  claim app.entries == old app.entries
+    or ui.scroll_to(name: homework_view.habits_name, item: 0) called
+
   if edit app.viewing is some(viewing) {
     replay_view.show(edit viewing, app.entries.size)
     if ui.is_pressed(:escape, help: "list") { app.viewing = none }
