@@ -32,6 +32,7 @@
 14. After Tab, the screen shows just what stepping by hand to that step of that replay would show.
 15. Tab never moves me on to a later step than I was at.
 16. No key that I press with Alt closes my line, changes the list of problems or quits.
+17. Just after I add, change or delete a problem, the habits are shown from the likeliest one.
 
 ## Other rules
 - Only whole numbers are taken. Commas are allowed between groups of three digits.
@@ -98,6 +99,7 @@
   of the child's right answers. The list names those answers. In a tie after that, single habits
   come before pairs, and keep the order of src/habit.stet. Pairs go by their first habit, and then
   by their second.
+- A change that's entered shows the habits from their top, even if it leaves the problem as it was.
 - For the two habits about a 0 on top, a 1 that has lent counts as a 0.
 - "Leaves 0s as 10s when borrowing across them" and "Borrows from a 0 and changes nothing" are two
   habits. They often give the same answer, but write different borrows, which a parent can compare

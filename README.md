@@ -56,6 +56,9 @@ problem with the answer that your child wrote, and press Enter. A blank line or 
 | ↑ ↓ < > | scroll a working that doesn't fit |
 | Esc | back to the list |
 
+Adding, changing or deleting a problem shows the habits from their top, where the likeliest is. A
+line that's refused, blank or given up doesn't, and nor does choosing another problem.
+
 Alt with any other letter or digit does nothing. A terminal sends Alt as Esc and then the key, so an
 Esc that's followed by another key within 50 ms is taken as Alt with that key. So is one whose next
 key is already waiting, as on a slow connection or while a very long answer is being marked.
@@ -103,6 +106,8 @@ The list:
 - Entering a line that can be read adds its problem, or replaces the one being changed. Deleting
   removes the selected problem. Neither loses or changes any other, and a line that's refused changes
   no problem at all. That the one being changed is the one that you selected is only tested.
+- Whichever key changes the list, the habits are told to scroll to their top. That they then show it,
+  and otherwise stay where they were, is only tested.
 
 Replays:
 - A replay opens at the first step of the selected problem. It offers just the suggestions that

@@ -47,8 +47,9 @@ pub fn App.start_changing(edit self) {
   @draft = Draft { text: "{entry.problem} = {entry.written}", replacing: @selected }
 }
 
-// After a new problem the line stays open for the next, until a blank one ends it.
-pub fn App.submit(edit self) {
+// Returns whether a problem was added or replaced. After a new one the line stays open for the
+// next, until a blank one ends it.
+pub fn App.submit(edit self) -> Bool {
   // A line that can be read is put in its place.
   claim if old @draft is some(line)
       and not typed_line.is_blank(line.text)
@@ -62,7 +63,11 @@ pub fn App.submit(edit self) {
   }
 
   // Only such a line changes the list.
-  claim @entries == old @entries or (old @draft is some(line) and entry_of(line.text) returns _)
+  claim result
+    == (old @draft is some(line)
+      and not typed_line.is_blank(line.text)
+      and entry_of(line.text) returns _)
+  claim result or @entries == old @entries
 
   // Whatever the line is, no other problem is lost, moved or changed.
   claim (old @entries).size <= @entries.size
@@ -70,15 +75,15 @@ pub fn App.submit(edit self) {
     @entries[index] == entry or (old @draft)?.replacing == index
   }
 
-  edit draft = @draft else return
+  edit draft = @draft else return false
   if typed_line.is_blank(draft.text) {
     @draft = none
-    return
+    return false
   }
 
   entry = entry_of(draft.text) catch refusal {
     draft.refusal = refusal
-    return
+    return false
   }
 
   if draft.replacing is some(index) {
@@ -88,6 +93,8 @@ pub fn App.submit(edit self) {
     @entries.push(entry)
     (@selected, @draft) = (@entries.size - 1, Draft {})
   }
+
+  true
 }
 
 pub fn App.watch_selected(edit self) {

@@ -92,6 +92,9 @@ fn habit_list(app: App) {
   })
 }
 
+// A change to the problems may put any habit first.
+fn show_likeliest_habit() { ui.scroll_to(habits_name, 0) }
+
 fn finding_rows(finding: Finding, app: App) {
   method = finding.method
   fits_selected = app.entries[app.selected].is_explained_by(method)
@@ -149,7 +152,7 @@ fn input_line(edit app: App) {
 
   ui.focus("line")
 
-  if is_submitted { app.submit() }
+  if is_submitted and app.submit() { show_likeliest_habit() }
   if ui.is_pressed(:escape, help: "back to the list") { app.draft = none }
 }
 
@@ -170,9 +173,15 @@ fn shortcuts(edit app: App) {
   })
 
   if app.entries.is_empty() {
-    if ui.is_pressed(:char('s'), help: "sample") { app.add_samples() }
+    if ui.is_pressed(:char('s'), help: "sample") {
+      app.add_samples()
+      show_likeliest_habit()
+    }
   } else {
     if ui.is_pressed(:char('e'), help: "edit") { app.start_changing() }
-    if ui.is_pressed(:char('d'), help: "delete") { app.remove_selected() }
+    if ui.is_pressed(:char('d'), help: "delete") {
+      app.remove_selected()
+      show_likeliest_habit()
+    }
   }
 }
