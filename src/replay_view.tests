@@ -234,3 +234,19 @@ fn play_to_parting(question: Question, method: Method) {
   for key in ["c", end] { press_both(key, edit screen, edit model) }
   expect screen.text().contains("That gives {written}.")
 }
+
+// The first row under the problem, on each side of a division's replay at 80 by 24.
+fn rows_under_problem(screen: Str) -> List<Text> {
+  [2, 42].map(from => squeezed(cells(screen.lines()[6], from, 36)))
+}
+
+test "each side scrolls from where it stands, and stops at its own edge" {
+  var screen = Screen {}
+  start = screen.press("987654 / 7 = 111000\r\r\r{end}c{end}{left}")
+  expect start.contains("Step 23 of 24.") and rows_under_problem(start) == ["− 2 8", "− 7"]
+  expect screen.press(">") == start
+  expect rows_under_problem(screen.press(up)) == ["2 8", "− 7"]
+  expect rows_under_problem(screen.press(down)) == ["− 2 8", "──"]
+  expect rows_under_problem(screen.press(down)) == ["− 2 8", "2 8"]
+  expect screen.frame().runs()[6].any(run => run.style.strike and run.text == "2")
+}
