@@ -6,6 +6,7 @@ import ./helpers { drawn_questions, problem_of }
 import ./method { Method }
 import ./paper { Spot }
 import ./plain_model { Question }
+import ./sheet { Scroll, Sheet, Window }
 import ./working
 
 // `choice` is a position in `methods`, or the one past their end for the right way alone. While
@@ -249,4 +250,82 @@ test "each side scrolls from where it stands, and stops at its own edge" {
   expect rows_under_problem(screen.press(down)) == ["− 2 8", "──"]
   expect rows_under_problem(screen.press(down)) == ["− 2 8", "2 8"]
   expect screen.frame().runs()[6].any(run => run.style.strike and run.text == "2")
+}
+
+// A side's place on a screen that may be too small for its paper.
+data Pane { left: Size, top: Size, window: Window }
+
+fn panes_of(text: Str, sheet: Sheet) -> List<Pane> {
+  lines = text.lines()
+  top = lines.find_where(line => line.starts_with("╭")) else panic("there's no panel")
+  bottom = lines.find_where(line => line.starts_with("╰")) else panic("it has no end")
+
+  // Three rows are kept for the words, and a column on each side for the arrows.
+  rows = min(sheet.rows, bottom - top - 1 - 3)
+  var panes = List<Pane>(), from = 0
+  for column, letter in lines[top].char_list() {
+    if letter == '╭' { from = column + 2 }
+    if letter == '╮' {
+      panes.push(Pane {
+        left: from,
+        top: top + 1,
+        window: Window { columns: column - 1 - from, rows },
+      })
+    }
+  }
+
+  panes
+}
+
+// Moves by `distance` a cell at a time, for as long as there's more paper that way.
+fn slid(position: Int, distance: Int, paper_size: Int, window_size: Int) -> Int {
+  var at = position
+  for _ in 0..distance.abs() {
+    if distance < 0 and at > 0 { at -= 1 }
+    if distance > 0 and at + window_size < paper_size { at += 1 }
+  }
+
+  at
+}
+
+test "a scrolling key moves each side its own way, until a step or Tab drops that" (seed: u64) {
+  var rng = random.new(seed)
+  question = drawn_questions(seed, 1)[rng.below(3)]
+  written = rng.choice(question.wrong_answers())?.1 else question.right_answer()
+  var (screen, model) = open(question, written)
+
+  // If the width is odd, the two sides differ by a column.
+  screen.session.resize((24 + rng.below(30), 14 + rng.below(8)))
+  var by_hand = List<Scroll>()
+  for _ in 0..30 {
+    sheet = Sheet.around(model.workings[0], model.workings[1..].join([]))
+    text = screen.text()
+    panes = panes_of(text, sheet)
+    var standing = List<Scroll>()
+    for side, pane in panes {
+      steps = model.workings[side].first_items(model.at + 1)
+      scroll = by_hand.get(side) else sheet.follow(steps[steps.size - 1], pane.window)
+      rows = text.lines()[pane.top..pane.top + pane.window.rows]
+      expect rows.map(line => cells(line, pane.left, pane.window.columns)).join("\n").trim_end()
+        == sheet.draw(steps, :usual, pane.window, scroll).text().trim_end()
+      standing.push(scroll)
+    }
+
+    if rng.chance(0.6) {
+      half = panes[0].window.columns / 2
+      (key, across, along) =
+        [(up, 0, -1), (down, 0, 1), ("<", -half, 0), (">", half, 0)][rng.below(4)]
+      _ = screen.press(key)
+      by_hand = List.filled_by(panes.size, side => Scroll {
+        columns: slid(standing[side].columns, across, sheet.columns(), panes[side].window.columns),
+        rows: slid(standing[side].rows, along, sheet.rows, panes[side].window.rows),
+      })
+    } else {
+      key = [right, right, end, end, "c", "c", left, "\t"][rng.below(8)]
+      place = (model.at, model.choice)
+      model.press(key)
+      _ = screen.press(key)
+      if key == left or key == end or (model.at, model.choice) != place { by_hand.clear() }
+    }
+  }
 }
