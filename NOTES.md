@@ -33,6 +33,7 @@
 15. Tab never moves me on to a later step than I was at.
 16. No key that I press with Alt closes my line, changes the list of problems or quits.
 17. Just after I add, change or delete a problem, the habits are shown from the likeliest one.
+18. A scrolling key moves each paper in that key's direction, or not at all.
 
 ## Other rules
 - Only whole numbers are taken. Commas are allowed between groups of three digits.
@@ -110,6 +111,7 @@
   see the child's answer come out.
 - A paper that doesn't fit scrolls to show what the latest step wrote, or what it read if it wrote
   nothing, or as much of that as there's room for. Each side follows its own step.
+- ↑ and ↓ scroll a row, and < and > half the width of the right way's window, on both sides.
 - A replay opens paused at step 1, with the likeliest suggestion. Playing takes a step every two
   seconds, and a step by hand pauses it.
 - Tab keeps the step number. If the new replay parts before that step, it shows the parting, and

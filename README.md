@@ -63,6 +63,9 @@ Alt with any other letter or digit does nothing. A terminal sends Alt as Esc and
 Esc that's followed by another key within 50 ms is taken as Alt with that key. So is one whose next
 key is already waiting, as on a slow connection or while a very long answer is being marked.
 
+A scrolling key moves each side from where it stands. One that has reached its edge stays there, while
+the other goes on. A step drops any scrolling by hand.
+
 Tab pauses the playing, drops any scrolling by hand, and keeps the step number, so that you can
 compare one step across the habits. It goes back in two cases:
 - If the next habit or pair parts from the right way at an earlier step, Tab shows that one, since
@@ -120,14 +123,18 @@ Replays:
   replay parts or ends sooner, it goes back to that step. So it never moves on to a later step, or
   past a parting. It also pauses the playing, and drops any scrolling by hand.
 - The code that draws a side's paper is given all of that side's steps so far, and no later one.
+- Scrolling a side moves it from where it stands, in the direction that's asked for and no other, and
+  by the whole distance unless it reaches an edge. It leaves the other side alone, and a step drops
+  it. That each key asks this of both sides, with its own direction and distance, is only tested.
 
 ## Where the proofs stop
 - They don't say that a habit does what its title says, apart from that one case of dividing each
   digit. Nor do they say which operation a habit belongs to, which habits make a pair, or what
   happens where two meet.
 - They say which workings a replay has, but not what's on their paper or in their words. Nor do they
-  rule out a crash in laying a working out or drawing it. That's why `stet prove` lists an
-  assumption, that `working.of` returns.
+  rule out a crash in laying a working out or drawing it. That's why `stet prove` lists the
+  assumptions that `working.of`, `Viewing.scroll_of` and `Sheet.furthest_scroll` return.
+- They don't say where a paper's edges are, or where it stands before it's scrolled by hand.
 - They begin after a line has been read, and take the terminal library's word for which key was
   pressed.
 - They don't cover what the screen makes of the results: a mark such as "✓ right" or "✗ 2 habits
@@ -152,8 +159,9 @@ and 1s.
   gets there. One example also compares the scrolling and the highlights.
 - That a habit's or a pair's paper shows the zeros that its method writes at the front, and that its
   words name any remainder that's left off.
-- Scrolling, on drawn windows, and that it keeps each step in sight where there's room. Small screens
-  and highlights have only a few examples.
+- Scrolling, on drawn windows, and that it keeps each step in sight where there's room. On small
+  screens, each side's paper is compared with a model's after drawn keys, and so are the habits in
+  sight after drawn adds, edits and deletes. Highlights have only a few examples.
 - That no key with Alt closes the line, changes a problem or quits. Every ASCII key is pressed with
   Alt on each screen, through the program's own main.
 - Reading a typed line, and printing numbers.

@@ -3,9 +3,8 @@
 import extra/term_ui as ui
 import extra/tui { Color, Frame, Style }
 import ./homework_view
-import ./paper { Step }
 import ./sheet { Scroll, Sheet, Window }
-import ./viewing { Viewing, passes_parting }
+import ./viewing { Side, Viewing, passes_parting }
 
 // Long enough to read a step's words.
 const step_time = 2s
@@ -20,26 +19,27 @@ pub fn show(edit viewing: Viewing, problem_count: Size) {
   claim if passes_parting(old viewing, viewing) { ui.is_pressed(key: :char('c')) returned true }
 
   // The right working is never passed off as the habit's, nor the habit's as the right one.
-  claim before pane(watched, title, steps, _, _) {
-    steps
-      == if title == right_title { watched.replay.right.value } else { watched.replay.wrong.value }
-  }
+  claim before pane(_, side, title, _) { (title == right_title) == (side == :right) }
 
   heading(viewing, problem_count)
-  var scrolled: Scroll? = none
+  var windows = List<(Side, Window)>()
   ui.row(height: :fill, () => {
-    pane(viewing, right_title, viewing.replay.right.value, :green, edit scrolled)
+    windows.push((:right, pane(viewing, :right, right_title, :green)))
     if viewing.finding() is some(found) {
       whose = if found.method is :pair(_) { "both habits" } else { "the habit" }
       count = viewing.findings.size
       which = if count > 1 { " ({viewing.choice + 1} of {count} that fit)" } else { "" }
-      pane(viewing, "With {whose}{which}", viewing.replay.wrong.value, :yellow, edit scrolled)
+      windows.push((:wrong, pane(viewing, :wrong, "With {whose}{which}", :yellow)))
     }
   })
 
   status(viewing)
 
-  if scrolled is not none { viewing.scroll = scrolled }
+  // One side may be a column wider, but both go the same distance, so that they stay lined up.
+  if scrolling_key(windows[0].1) is some(distance) {
+    for (side, window) in windows { viewing.scroll_by(side, window, distance) }
+  }
+
   shortcuts(edit viewing)
 }
 
@@ -64,23 +64,25 @@ fn heading(viewing: Viewing, problem_count: Size) {
   }
 }
 
-// Only a pane knows its size, so it handles the keys that scroll, and sets `scrolled` if one does.
-fn pane(viewing: Viewing, title: Str, all_steps: [Step], color: Color, edit scrolled: Scroll?) {
-  // Each step so far is drawn, and none that's still to come.
+// Draws one side, and returns the window that its paper has, which the keys that scroll need.
+fn pane(viewing: Viewing, side: Side, title: Str, color: Color) -> Window {
+  // Each of this side's steps so far is drawn, and none that's still to come.
   claim before Sheet.draw(_, drawn, _, _, _) {
+    all_steps = if side == :right { viewing.replay.right.value } else { viewing.replay.wrong.value }
     drawn == all_steps[..min(viewing.replay.at + 1, all_steps.size)]
   }
 
-  steps = viewing.replay.shown(all_steps)
+  steps = viewing.shown_steps(side)
   latest = steps[steps.size - 1]
   sheet = viewing.sheet
   border_style = if viewing.replay.is_at_parting() { Style { color, bold: true } } else { Style {} }
+  var window = Window { columns: 0, rows: 0 }
   ui.panel(title, width: :fill, height: :fill, border_style: border_style, () => {
     ui.with_size((columns, rows) => {
       // The paper has a column on each side for the arrows, and a blank row below if there's room.
       room = max(rows - words_rows, 0)
       window = Window { columns: max(columns - 2, 0), rows: min(sheet.rows, room) }
-      scroll = sheet.limit(viewing.scroll else sheet.follow(latest, window), window)
+      scroll = viewing.scroll_of(side, window)
       ui.canvas(height: :fixed(min(sheet.rows + 1, room)), (edit frame) => {
         frame.put_frame(1, 0, sheet.draw(steps, color, window, scroll))
         draw_arrows(edit frame, sheet, window, scroll)
@@ -89,10 +91,10 @@ fn pane(viewing: Viewing, title: Str, all_steps: [Step], color: Color, edit scro
       ui.column(height: :fill, padding: (1, 0), () => {
         ui.text(with_unbroken_equations(latest.words), align: :center)
       })
-
-      if scrolled_by_key(sheet, window, scroll) is some(moved) { scrolled = moved }
     })
   })
+
+  window
 }
 
 // An arrow points each way that has more paper.
@@ -105,14 +107,14 @@ fn draw_arrows(edit frame: Frame, sheet: Sheet, window: Window, scroll: Scroll) 
   if scroll.rows < furthest.rows { frame.put(right, window.rows - 1, "↓", style) }
 }
 
-fn scrolled_by_key(sheet: Sheet, window: Window, scroll: Scroll) -> Scroll? {
+// How far the key that was pressed scrolls, if it's one that does.
+fn scrolling_key(window: Window) -> Scroll? {
   sideways = window.columns / 2
-  var moved = scroll
-  if ui.is_pressed(:up) { moved.rows -= 1 }
-  if ui.is_pressed(:down) { moved.rows += 1 }
-  if ui.is_pressed(:char('<')) { moved.columns -= sideways }
-  if ui.is_pressed(:char('>')) { moved.columns += sideways }
-  if moved == scroll { none } else { sheet.limit(moved, window) }
+  if ui.is_pressed(:up) { return Scroll { rows: -1 } }
+  if ui.is_pressed(:down) { return Scroll { rows: 1 } }
+  if ui.is_pressed(:char('<')) { return Scroll { columns: -sideways } }
+  if ui.is_pressed(:char('>')) { return Scroll { columns: sideways } }
+  none
 }
 
 // Joins an equation's parts with spaces at which a line isn't broken.

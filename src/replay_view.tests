@@ -4,7 +4,7 @@ import ./fake_screen { Screen, down, end, home, left, right, squeezed, up }
 import ./habit { Habit }
 import ./helpers { drawn_questions, problem_of }
 import ./method { Method }
-import ./paper { Spot }
+import ./paper { Spot, Step }
 import ./plain_model { Question }
 import ./sheet { Scroll, Sheet, Window }
 import ./working

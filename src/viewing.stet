@@ -4,8 +4,11 @@ import ./method { Method }
 import ./paper { Step }
 import ./problem { Problem }
 import ./replay { Replay }
-import ./sheet { Scroll, Sheet }
+import ./sheet { Scroll, Sheet, Window }
 import ./working
+
+// The right working's half of the screen, or the habit's.
+pub type Side = right | wrong
 
 pub type Viewing {
   pub readonly index: Size,
@@ -17,8 +20,8 @@ pub type Viewing {
   pub readonly replay: Replay,
   pub readonly sheet: Sheet,
   pub readonly is_playing: Bool = false,
-  // Where the paper was scrolled by hand. If it wasn't, it follows the latest step.
-  pub scroll: Scroll? = none,
+  // Where each side's paper was scrolled by hand. One that wasn't follows its latest step.
+  scrolls: Map<Side, Scroll> = Map(),
 }
   claim every found in @findings { @entry.is_explained_by(found.method) }
   claim @choice <= @findings.size
@@ -64,6 +67,41 @@ pub fn Viewing.finding(self) -> Finding? {
   @findings.get(@choice)
 }
 
+pub fn Viewing.shown_steps(self, side: Side) -> [Step] {
+  @replay.shown(if side == :right { @replay.right.value } else { @replay.wrong.value })
+}
+
+// Where a side's paper stands in a window of this size.
+pub fn Viewing.scroll_of(self, side: Side, window: Window) -> Scroll {
+  steps = @shown_steps(side)
+  @sheet.limit(@scrolls.get(side) else @sheet.follow(steps[steps.size - 1], window), window)
+}
+
+pub fn Viewing.scroll_by(edit self, side: Side, window: Window, distance: Scroll) {
+  spec from = (old self).scroll_of(side, window)
+  spec furthest = (old @sheet).furthest_scroll(window)
+  claim is_move(from.rows, @scroll_of(side, window).rows, distance.rows, furthest.rows)
+  claim is_move(from.columns, @scroll_of(side, window).columns, distance.columns, furthest.columns)
+
+  // The other side stays where it is, and so does the replay.
+  claim every other: Side {
+    other == side or @scrolls.get(other) == (old @scrolls).get(other)
+  }
+
+  claim identical(self, Viewing { ..old self, scrolls: @scrolls })
+
+  at = @scroll_of(side, window)
+  moved = Scroll { columns: at.columns + distance.columns, rows: at.rows + distance.rows }
+  @scrolls[side] = @sheet.limit(moved, window)
+}
+
+// A paper never moves against the key, across it or too far, and only an edge stops it short.
+pub spec fn is_move(from: Int, to: Int, distance: Int, furthest: Int) -> Bool {
+  min(distance, 0) <= to - from <= max(distance, 0)
+    and 0 <= to <= furthest
+    and (to == from + distance or to == if distance < 0 { 0 } else { furthest })
+}
+
 // What a parent can do to a replay by hand.
 pub type Action = advance | advance_all_the_way | carry_on | go_back | restart
 
@@ -74,6 +112,7 @@ pub spec fn passes_parting(from: Viewing, to: Viewing) -> Bool {
 
 // Taking a step by hand pauses the playing.
 pub fn Viewing.act(edit self, action: Action) {
+  claim @scrolls.is_empty()
   claim if passes_parting(old self, self) { action == :carry_on }
 
   // The claim above would let every action do nothing.
@@ -85,7 +124,8 @@ pub fn Viewing.act(edit self, action: Action) {
     :restart => @replay.at == 0
   }
 
-  (@is_playing, @scroll) = (false, none)
+  @is_playing = false
+  @scrolls.clear()
   match action {
     :advance => @replay.advance()
     :advance_all_the_way => @replay.advance_all_the_way()
@@ -109,13 +149,14 @@ pub fn Viewing.play_step(edit self) {
 pub fn Viewing.choose_next(edit self) {
   claim @choice == if old @choice == @findings.size { 0 } else { old @choice + 1 }
   claim @replay.at == min(old @replay.at, @replay.parting else @replay.last())
-  claim not @is_playing and @scroll is none
+  claim not @is_playing and @scrolls.is_empty()
 
   // A parent is never moved on to a later step, nor beyond the one where the habit first shows.
   claim @replay.at <= old @replay.at and not @replay.is_past_parting()
 
   step = @replay.at
-  (@is_playing, @scroll) = (false, none)
+  @is_playing = false
+  @scrolls.clear()
   @choice = (@choice + 1) % (@findings.size + 1)
   (@replay, @sheet) = prepare(@entry.problem, @findings.get(@choice))
   @replay.skip_to(step)
