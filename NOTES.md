@@ -38,8 +38,8 @@
 ## Other rules
 - Only whole numbers are taken. Commas are allowed between groups of three digits.
 - Numbers have no limit on their length, and README.md gives the cost. At 80 by 24, the list cuts an
-  answer of more than 15 digits short, and a replay may cut a step's words from about 11 digits
-  times 11. Both end in "…", and the paper can still be scrolled.
+  answer of more than 15 digits short, and a replay may cut a step's words from about 9 digits
+  times 9. Both end in "…", and the paper can still be scrolled.
 - A paste of several problems is joined into one line, and refused.
 - Deleting and quitting don't ask first, and can't be undone.
 - For the line's Alt keys, a word is a run of letters and digits, so a comma or a sign such as − ends

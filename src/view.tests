@@ -411,6 +411,21 @@ test "a wide working scrolls sideways" {
   expect screen.press(">>") == start
 }
 
+test "a step's words fit at 8 digits times 8, and may be cut at 9 times 9" {
+  (line, first_cut) = each(
+    ("99999999 x 99999999 = 8765432145678901", none),
+    ("999999999 x 999999999 = 876543210345678901", some(98)),
+  )
+  var screen = Screen {}, cut = List<Int>()
+  expect screen.press("{line}\r\r\r").contains("With")
+  while screen.app.viewing is some(viewing) and viewing.replay.at < viewing.replay.last() {
+    (step, key) = (viewing.replay.at + 2, if viewing.replay.is_at_parting() { "c" } else { right })
+    if screen.press(key).cut_text("╭").1?.contains("…") == true { cut.push(step) }
+  }
+
+  expect cut.first() == first_cut
+}
+
 test "the digit that a step writes is in sight" {
   var screen = Screen {}
   line = each("70000000000000003-29=1", "987654321987654321987654321987654321x98765432198=1")
