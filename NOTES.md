@@ -1,11 +1,7 @@
 # Notes
 
 ## Open questions about the spec
-1. May Tab land past the step where the next habit's or pair's workings part? The ticket has Tab keep
-   the step number, but rule 8 lets nothing but c pass a parting. For now rule 8 wins, and Tab stops
-   at that parting. So for 80 ÷ 4 = 2, Tab from step 5 shows "Writes the quotient from right to left"
-   at step 2, where it parts. That's so even if c was pressed for another habit, since each has its
-   own parting, and only the step that's now shown counts.
+None.
 
 ## Rules that must always hold
 1. The right working ends in the exact answer, including any remainder, however long the numbers are.
@@ -41,7 +37,8 @@
   answer of more than 15 digits short, and a replay may cut a step's words from about 9 digits
   times 9. Both end in "…", and the paper can still be scrolled.
 - A paste of several problems is joined into one line, and refused.
-- Deleting and quitting don't ask first, and can't be undone.
+- Deleting and quitting don't ask first, and can't be undone. The key d deletes the selected problem
+  even while the habits have the focus.
 - For the line's Alt keys, a word is a run of letters and digits, so a comma or a sign such as − ends
   one, but x doesn't. Alt with ← or → moves by a word too.
 - Two Escs that arrive together, with nothing behind them, are Alt-Esc, which does nothing.
@@ -116,4 +113,5 @@
   seconds, and a step by hand pauses it.
 - Tab keeps the step number. If the new replay parts before that step, it shows the parting, and
   otherwise, if it has too few steps, its last one. No place is remembered for each habit.
+- Tab stops at an earlier parting even if c was pressed for another habit, since each has its own.
 - Tab pauses the playing, and drops any scrolling by hand. It does nothing if no habit or pair fits.
