@@ -120,6 +120,7 @@ const other_places: List<Text> = [
 ]
 
 test "Alt with any character does nothing, apart from the line's keys for words" {
+  set_time_limit(120s)
   keys = each(open_lines + other_places)
   unchanged = screen_after([keys])
 

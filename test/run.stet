@@ -85,6 +85,11 @@ fn main() {
     wait_for(terminal, edit screen, "Step {last} of {last}. They parted at step {parting}.")
     wait_for(terminal, edit screen, words)
 
+    // Both sides scroll, until the next step.
+    terminal.add("<>\x1b[A\x1b[B\x1b[D".bytes)
+    wait_for(terminal, edit screen, "Step {last - 1} of {last}.")
+    terminal.add("\x1b[F".bytes)
+
     // Tab stays at the end for the right way alone, and then comes round to the parting.
     terminal.add("\t".bytes)
     wait_for(terminal, edit screen, "This is the right way by itself.")
