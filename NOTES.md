@@ -41,7 +41,8 @@ None.
   even while the habits have the focus.
 - For the line's Alt keys, a word is a run of letters and digits, so a comma or a sign such as − ends
   one, but x doesn't. Alt with ← or → moves by a word too.
-- Two Escs that arrive together, with nothing behind them, are Alt-Esc, which does nothing.
+- Two Escs that arrive together are Alt-Esc, which does nothing. A letter or digit that arrives with
+  them counts as pressed with Alt.
 - A child's answer is shown with the digits that were typed. Zeros at its front and "r 0" never make
   it wrong, and zeros at the front of a remainder don't matter at all.
 - A child may leave off zeros at the front, so 80 ÷ 4 = 2 fits writing the quotient backwards, which

@@ -59,9 +59,10 @@ problem with the answer that your child wrote, and press Enter. A blank line or 
 Adding, changing or deleting a problem shows the habits from their top, where the likeliest is. A
 line that's refused, blank or given up doesn't, and nor does choosing another problem.
 
-Alt with any other letter or digit does nothing. A terminal sends Alt as Esc and then the key, so an
-Esc that's followed by another key within 50 ms is taken as Alt with that key. So is one whose next
-key is already waiting, as on a slow connection or while a very long answer is being marked.
+Apart from the line's keys above, Alt with a letter or a digit does nothing. A terminal sends Alt as
+Esc and then the key, so an Esc that's followed by another key within 50 ms is taken as Alt with that
+key. So is one whose next key is already waiting, as on a slow connection or while a very long answer
+is being marked.
 
 A scrolling key moves each side from where it stands. One that has reached its edge stays there, while
 the other goes on. A step drops any scrolling by hand.

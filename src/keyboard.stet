@@ -13,10 +13,23 @@ pub Keyboard is ScreenIo {
 
   fn read(self, max_bytes: Size) -> ScreenIo.read {
     match ScreenIo.read(max_bytes) {
-      // Two Escs with more behind them may be Alt and an arrow.
-      :bytes(keys) if keys.ends_with("\x1b\x1b") =>
-        :bytes(concat([keys[..keys.size - 2], alt_escape]))
+      :bytes(keys) => :bytes(with_alt_escapes(keys))
       other => other
     }
   }
+}
+
+// If a key follows two Escs, the second stays with it, since it may be Alt with a command's letter.
+fn with_alt_escapes(keys: [u8]) -> List<u8> {
+  var passed = List<u8>()
+  for at, byte in keys {
+    match keys[at..] {
+      ['\x1b', '\x1b', '[' | 'O', ..] => passed.push(byte)  // This may be Alt and an arrow.
+      ['\x1b', '\x1b', ..] => passed.extend(alt_escape)
+      ['\x1b'] if keys.ends_with("\x1b\x1b") => {}
+      else => passed.push(byte)
+    }
+  }
+
+  passed
 }

@@ -147,3 +147,9 @@ test "no other key with Alt closes the line, changes a problem or quits" {
     expect (key, screen.contains("back to the list")) == (key, open_lines.has(keys))
   }
 }
+
+test "Alt-Esc does no harm when another key is already waiting behind it" {
+  keys = each(open_lines + other_places)
+  waiting = each("q", alt("q"), alt(escape))
+  expect screen_after([keys, alt(escape) + waiting]) == screen_after([keys])
+}
