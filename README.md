@@ -70,10 +70,11 @@ the other goes on. A step drops any scrolling by hand.
 Tab pauses the playing, drops any scrolling by hand, and keeps the step number, so that you can
 compare one step across the habits. It goes back in two cases:
 - If the next habit or pair parts from the right way at an earlier step, Tab shows that one, since
-  only c goes past a parting.
+  only c goes past a parting. Having pressed c for another habit doesn't count.
 - Otherwise, if the new replay has too few steps, Tab shows its last.
 
-No place is remembered for each habit, and a replay that's opened from the list starts at step 1.
+No place is remembered for each habit, and a replay that's opened from the list starts at step 1. Tab
+does nothing if no habit or pair fits.
 
 Numbers may be of any length, but a replay's memory grows with the product of the two lengths: about
 90 MB for 300 digits times 300, and 1 GB for 1,000 times 1,000, or about twice that with a habit
