@@ -65,6 +65,19 @@ const two_problems = "503 - 278 = 375\r52 - 38 = 26\r"
 const first_row = "1 503 − 278 375 225 ✗ 1 habit fits"
 const second_row = "2 52 − 38 26 14 ✗ 1 habit fits"
 
+test "s does nothing once there's a problem, and of the list's keys only q works in a replay" {
+  (listing, replaying) = ("52 - 38 = 26\r\r", "52 - 38 = 26\r\r\r")
+  expect screen_after([listing, "s"]) == screen_after([listing])
+  for key in ["d", "e", "a", "s", "7"] {
+    expect (key, screen_after([replaying, key])) == (key, screen_after([replaying]))
+  }
+
+  Stdout.out.clear()
+  Stdin.after(1s, replaying)
+  Stdin.after(2s, "q")
+  expect main() == 0 and Stdout.out.contains("Step 1 of")
+}
+
 test "Alt-D deletes the next word of the line, and no problem" {
   expect problem_rows(screen_after(["{two_problems}47 x 36 = 14", home, alt("d"), "48\r"]))
     == [first_row, second_row, "3 48 × 36 14 1728 ✗ no habit fits"]

@@ -46,6 +46,34 @@ test "a 0 that the child wrote isn't blamed on a habit that leaves it out" {
   expect screen.contains("Writes the quotient from right to left") and not screen.contains("Leaves")
 }
 
+test "zeros at the front of a remainder are shown, and don't change its mark" {
+  screen = screen_after("619 / 6 = 13 r 01\r17 / 5 = 3 r 02\r17 / 5 = 3 r 00\r")
+  expect panel_rows(screen, "Homework")[1..] == [
+    "1 619 ÷ 6 13 r 01 103 r 1 ✗ 1 habit fits",
+    "2 17 ÷ 5 3 r 02 3 r 2 ✓ right",
+    "3 17 ÷ 5 3 r 00 3 r 2 ✗ no habit fits",
+  ]
+  expect suggestion_rows(screen)
+    == ["Leaves 0s out of the quotient", "explains 1 of 3 problems: #1"]
+}
+
+test "a child's answer is cut short after 15 characters, but is marked and replayed whole" {
+  var screen = Screen {}
+  _ = screen.press("99999999 x 9999999 = 999999890000001\r")
+  _ = screen.press("99999999 x 99999999 = 9999999800000001\r")
+  list = screen.press("99999999 x 99999999 = 9999999800000002\r")
+  expect panel_rows(list, "Homework")[1..] == [
+    "1 99999999 × 9999999 999999890000001 999999890000001 ✓ right",
+    "2 99999999 × 99999999 99999998000000… 9999999800000001 ✓ right",
+    "3 99999999 × 99999999 99999998000000… 9999999800000001 ✗ no habit fits",
+  ]
+  expect screen.press("\r\r").contains("Your child wrote 9999999800000002.")
+}
+
+test "a right answer is cut short after 16 characters" {
+  expect has_row(screen_after("999999999 x 99999999 = 1\r"), " 1 999999989000000… ✗")
+}
+
 test "it says so when there's no habit to suggest" {
   expect screen_after("6x7=42\r").contains("Every answer is right.")
   expect screen_after("6x7=41\r").contains("None that this program knows.")
@@ -348,6 +376,15 @@ test "changing or deleting a problem shows the habits from the likeliest" {
   expect screen.session.focused_name() == "habits"
 }
 
+test "a change that leaves the problem the same still shows the habits from the likeliest" {
+  var screen = Screen {}
+  scrolled = screen.press("1003 - 5 = 1008\r80 / 4 = 2\r\r\t{end}")
+  expect suggestion_rows(scrolled)[0] == "Borrows from a 0 and changes nothing"
+  changed = screen.press("e\r")
+  expect panel_rows(changed, "Homework") == panel_rows(scrolled, "Homework")
+  expect suggestion_rows(changed)[0] == "Borrows without reducing the next column"
+}
+
 test "a line that's refused leaves the habits where they were scrolled to" {
   var screen = Screen {}
   _ = screen.press("1003 - 5 = 1008\r80 / 4 = 2\r\r\t{end}")
@@ -451,6 +488,16 @@ test "the digit of the quotient at which the workings part is in sight on a shor
   expect has_row(screen.press("7502/3=25r2\r\r\r{end}"), "│ 2 5 0 ││")
 }
 
+test "a replay keeps its place while the terminal shrinks and grows again" {
+  var screen = Screen {}
+  _ = screen.press("857 - 392 = 545\r\r\r{end}")
+  parted = screen.frame().runs()
+  screen.session.resize((40, 12))
+  expect has_row(screen.text(), "Step 4 of 7. The workings part here.")
+  screen.session.resize((80, 24))
+  expect screen.frame().runs() == parted
+}
+
 test "a screen of any size can be drawn" (columns: u8, rows: u8) {
   var screen = Screen { session: ui.Session.new((columns % 100, rows % 30)) }
   for keys in ["", "s", "1\r", escape, "\r", end, "{down}>"] { _ = screen.press(keys) }
@@ -472,4 +519,16 @@ test "a paste starts a new problem, and its letters aren't commands" {
   var screen = Screen {}
   expect screen.press("s\x1b[200~17 / 5 = 3 r 2 dq\n\x1b[201~").contains("17 / 5 = 3 r 2 dq")
   expect screen.app.entries.size == 8 and not screen.session.has_quit()
+}
+
+test "a paste of two problems is joined into one line, and refused until one is deleted" {
+  var screen = Screen {}
+  refused = screen.press("\x1b[200~52 - 38 = 26\n47 x 36 = 1452\x1b[201~\r")
+  expect panel_rows(refused, "Add") == [
+    "52 - 38 = 26 47 x 36 = 1452",
+    "Use whole numbers only: two for the problem, and one for the answer.",
+  ]
+  expect screen.app.entries.is_empty()
+  expect panel_rows(screen.press("{"\x7f".repeat(15)}\r"), "Homework")[1..]
+    == ["1 52 − 38 26 14 ✗ 1 habit fits"]
 }
