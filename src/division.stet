@@ -31,6 +31,39 @@ pub spec fn answer_width(moves: [Move], method: Method) -> Int {
     + if method.has(:writes_backwards) { 0 } else { moves.count(move => move is :look_further(_)) }
 }
 
+// What a method does at each point where a habit can go wrong. The defaults are the right way.
+data Choices {
+  looks_further: Bool = true,    // past a first digit that the divisor doesn't go into
+  keeps_leftovers: Bool = true,  // when the next digit is brought down
+  writes_inner_zeros: Bool = true,
+  writes_last_zero: Bool = true,
+  writes_left_to_right: Bool = true,
+  writes_remainder: Bool = true,
+}
+
+// This is all that each habit changes.
+fn Choices.new(method: Method, divisor: Number) -> Choices {
+  var choices = Choices {}
+  if method.has(:skips_zeros) {
+    choices.writes_inner_zeros = false
+    choices.writes_last_zero = false
+  }
+
+  if method.has(:skips_last_zero) { choices.writes_last_zero = false }
+  if method.has(:drops_remainder) { choices.writes_remainder = false }
+  if method.has(:forgets_leftovers) { choices.keeps_leftovers = false }
+  if method.has(:divides_each_digit) {
+    // Whatever is left is ignored, at the start, on the way and at the end. But a longer divisor
+    // goes into no digit alone, so with one of those it starts as the right method does.
+    choices.looks_further = divisor.digits.size > 1
+    choices.keeps_leftovers = false
+    choices.writes_remainder = false
+  }
+
+  if method.has(:writes_backwards) { choices.writes_left_to_right = false }
+  choices
+}
+
 pub fn work(dividend: Number, divisor: Number, method: Method) -> Work {
   require not divisor.is_zero()
   claim terminates
@@ -54,98 +87,130 @@ pub fn work(dividend: Number, divisor: Number, method: Method) -> Work {
     }
   }
 
+  choices = Choices(method, divisor)
   multiples = times_table(divisor)
-  forgets = method.has(:forgets_leftovers) or method.has(:divides_each_digit)
-  is_backwards = method.has(:writes_backwards)
-  never_looks_further = method.has(:divides_each_digit) and divisor.digits.size == 1
-  var moves = List<Move>(), quotient = List<Digit>(), left = Number([])
-  var has_begun = false  // Until something has been subtracted, no digit is brought down.
+  var so_far = Progress {}
   for place in reverse 0..dividend.digits.size {
     // What's left is less than the divisor, which is why one digit of the quotient is always
     // enough.
-    invariant 0 <= left.value() < divisor.value()
+    invariant 0 <= so_far.left.value() < divisor.value()
+    invariant if so_far.has_subtracted or place == 0 { not so_far.quotient.is_empty() }
+    invariant if choices.looks_further and not so_far.has_subtracted and place > 0 {
+      so_far.quotient.is_empty()
+    }
+
     invariant if method is :right {
-      value(quotient) * divisor.value() + left.value() == value(dividend.digits[place..])
+      value(so_far.quotient) * divisor.value() + so_far.left.value()
+        == value(dividend.digits[place..])
     }
 
-    invariant quotient.size
-      == moves.count(move => move is :divide(_, _) | :write_zero_and_ignore(_, _))
-    invariant if has_begun or place == 0 { quotient.size >= 1 }
-    invariant every move in moves { move is not :drop_remainder(_) }
-    invariant if not has_begun { value(quotient) == 0 }
-    invariant if never_looks_further and not has_begun and place > 0 { left.value() == 0 }
-    invariant if never_looks_further and method is :single(_) {
-      quotient.size == dividend.digits.size - place and every i in 0..quotient.size {
-        quotient[i] == dividend.digits[place + i] / divisor.digits[0]
-      }
+    invariant if method == :single(:divides_each_digit) and divisor.digits is [only] {
+      has_divided_each(so_far, dividend.digits, place, only)
     }
 
-    next = dividend.digits[place]
-    proof number.write_on_the_right(left.digits, next)
-    proof number.write_on_the_right(dividend.digits[place + 1..], next)
-    var part = Number([next] + left.digits)
-    if has_begun and forgets and not left.is_zero() {
-      part = Number([next])
-      moves.push(:bring_down_alone(place, left))
-    } else if has_begun {
-      moves.push(:bring_down(place, part))
-    }
-
+    proof number.write_on_the_right(dividend.digits[place + 1..], dividend.digits[place])
+    part = so_far.bring_down(place, dividend.digits[place], choices)
     round = divide_once(place, part, multiples)
-    prove if never_looks_further {
-      part.value() == next and divisor.value() == divisor.digits[0]
+
+    // This step only makes the proof quicker.
+    prove if method == :single(:divides_each_digit) and divisor.digits is [only] {
+      part.value() == dividend.digits[place] and round.times == dividend.digits[place] / only
     }
 
-    prove if never_looks_further { round.times == next / divisor.digits[0] }
-    left = round.left
-    is_too_small_to_begin = round.times == 0 and not has_begun and place > 0
-    if is_too_small_to_begin and not never_looks_further {
-      moves.push(:look_further(round))
-    } else if round.times == 0 and has_begun and skips_zero_at(place, method) {
-      moves.push(:skip_zero(round))
-    } else {
-      written_at = if is_backwards { quotient.size } else { place }
-      if is_too_small_to_begin and not left.is_zero() {
-        moves.push(:write_zero_and_ignore(round, written_at))
-        left = Number([])
-      } else {
-        moves.push(:divide(round, written_at))
-      }
-
-      proof number.write_on_the_right(quotient, round.times)
-      if is_backwards { quotient.push(round.times) } else { quotient = [round.times] + quotient }
-    }
-
-    if round.times > 0 {
-      moves.append([:multiply(round), :subtract(round)])
-      has_begun = true
-    }
+    so_far.divide(round, choices)
+    so_far.multiply_and_subtract(round)
   }
 
-  prove if never_looks_further and method is :single(_) {
-    quotient == dividend.digits.map(digit => digit / divisor.digits[0])
+  so_far.finish(choices)
+}
+
+// Each digit from `place` leftward has been divided alone, and nothing of it will reach the next.
+spec fn has_divided_each(so_far: Progress, dividend: [Digit], place: Int, divisor: Int) -> Bool {
+  (so_far.has_subtracted or place == 0 or so_far.left.value() == 0)
+    and so_far.quotient.size == dividend.size - place
+    and every i in 0..so_far.quotient.size { so_far.quotient[i] == dividend[place + i] / divisor }
+}
+
+pub fn Work.leaves_off_remainder(self) -> Bool { @moves.any(move => move is :drop_remainder(_)) }
+
+// A division that's under way. `left` is what hasn't been divided of the digits that were read.
+type Progress {
+  moves: List<Move> = [],
+  quotient: List<Digit> = [],
+  left: Number = Number([]),
+  has_subtracted: Bool = false,
+}
+  claim @quotient.size == @moves.count(move => move is :divide(_, _) | :write_zero_and_ignore(_, _))
+  claim every move in @moves { move is not :drop_remainder(_) }
+
+// Joins the dividend's next digit to what's left, and returns the number to divide.
+fn Progress.bring_down(edit self, place: Size, digit: Digit, choices: Choices) -> Number {
+  if @has_subtracted and not choices.keeps_leftovers and not @left.is_zero() {
+    @moves.push(:bring_down_alone(place, @left))
+    return Number([digit])
   }
 
+  proof number.write_on_the_right(@left.digits, digit)
+  part = Number([digit] + @left.digits)
+
+  // Until something has been subtracted, the digits are read where they stand.
+  if @has_subtracted { @moves.push(:bring_down(place, part)) }
+  part
+}
+
+// Writes on top how many times the divisor goes in, unless that's a 0 that isn't written.
+fn Progress.divide(edit self, round: Round, choices: Choices) {
+  is_too_small_to_begin = round.times == 0 and not @has_subtracted and round.place > 0
+  writes_zero = if round.place == 0 { choices.writes_last_zero } else { choices.writes_inner_zeros }
+  @left = round.left
+  if is_too_small_to_begin and choices.looks_further {
+    @moves.push(:look_further(round))
+  } else if is_too_small_to_begin and not round.left.is_zero() {
+    @moves.push(:write_zero_and_ignore(round, write_on_top(edit @quotient, round, choices)))
+    @left = Number([])
+  } else if round.times == 0 and @has_subtracted and not writes_zero {
+    @moves.push(:skip_zero(round))
+  } else {
+    @moves.push(:divide(round, write_on_top(edit @quotient, round, choices)))
+  }
+}
+
+// Adds the round's digit to the quotient, and returns the place that it's written in.
+fn write_on_top(edit quotient: List<Digit>, round: Round, choices: Choices) -> Size {
+  if not choices.writes_left_to_right {
+    quotient.push(round.times)
+    return quotient.size - 1
+  }
+
+  proof number.write_on_the_right(quotient, round.times)
+  quotient = [round.times] + quotient
+  round.place
+}
+
+// After a 0 in the quotient, there's nothing to subtract.
+fn Progress.multiply_and_subtract(edit self, round: Round) {
+  if round.times == 0 { return }
+  @moves.append([:multiply(round), :subtract(round)])
+  @has_subtracted = true
+}
+
+// What's left after the last digit is the remainder.
+fn Progress.finish(take self, choices: Choices) -> Work {
+  var Progress { moves, quotient, left, .. } = take self
   if not left.is_zero() {
-    if method.has(:drops_remainder) or method.has(:divides_each_digit) {
-      moves.push(:drop_remainder(replace(edit left, Number([]))))
-    } else {
+    if choices.writes_remainder {
       moves.push(:write_remainder(left))
+    } else {
+      moves.push(:drop_remainder(replace(edit left, Number([]))))
     }
   }
 
   // Some children write a 0 over each of the first digits that the divisor doesn't go into. In a
   // quotient that's written backwards, those zeros wouldn't be at the front.
   front_zeros = number.front_zeros(quotient)
-    + if is_backwards { 0 } else { moves.count(move => move is :look_further(_)) }
+    + if choices.writes_left_to_right { moves.count(move => move is :look_further(_)) } else { 0 }
 
   Work { moves, front_zeros, quotient: Number(quotient), remainder: left }
-}
-
-pub fn Work.leaves_off_remainder(self) -> Bool { @moves.any(move => move is :drop_remainder(_)) }
-
-fn skips_zero_at(place: Size, method: Method) -> Bool {
-  method.has(:skips_zeros) or (method.has(:skips_last_zero) and place == 0)
 }
 
 // The divisor times each digit.

@@ -1,5 +1,5 @@
-// The mistaken methods that the program knows. Each is carried out in its operation's module, where
-// it changes one thing about the right method.
+// The mistaken methods that the program knows. Each is carried out in its operation's module, and
+// follows the right method except where its title says. That may be at several points of a working.
 import ./problem { Operator }
 
 pub table Habit        | title: Str {
