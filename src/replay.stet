@@ -1,17 +1,20 @@
 // Steps through the right working, alone or beside a wrong one.
 import ./paper { Step }
 
+// The right working's half of the screen, or the habit's.
+pub type Side = right | wrong
+
 // The state of the interface is copied at each key, so the steps are shared.
 pub type Replay {
   pub readonly right: Frozen<List<Step>>,
-  // This is empty if the right working is shown alone.
-  pub readonly wrong: Frozen<List<Step>>,
+  // This is none if the right working is shown alone.
+  pub readonly wrong: Frozen<List<Step>>?,
   pub readonly parting: Size?,
   // The latest step that's shown.
   pub readonly at: Size = 0,
 }
-  claim @at < max(@right.size, @wrong.size)
-  claim if @wrong.is_empty() { @parting is none } else { is_parting(@right, @wrong, @parting) }
+  claim @at < max(@right.size, @wrong?.size else 0)
+  claim if @wrong is some(wrong) { is_parting(@right, wrong, @parting) } else { @parting is none }
 
 pub spec fn write_the_same(right: [Step], wrong: [Step], at: Int) -> Bool {
   0 <= at < right.size and at < wrong.size and right[at].marks == wrong[at].marks
@@ -24,12 +27,13 @@ pub spec fn is_parting(right: [Step], wrong: [Step], parting: Size?) -> Bool {
     and if parting is some(at) { at < count and not write_the_same(right, wrong, at) }
 }
 
-pub fn Replay.new(take right: List<Step>, take wrong: List<Step> = []) -> Replay {
+pub fn Replay.new(take right: List<Step>, take wrong: List<Step>? = none) -> Replay {
   require not right.is_empty()
-  claim result.at == 0 and result.right.value == old right and result.wrong.value == old wrong
+  claim result.at == 0 and result.right.value == old right and result.wrong?.value == old wrong
 
-  parting = if wrong.is_empty() { none } else { find_parting(right, wrong) }
-  Replay { right: Frozen.of(right), wrong: Frozen.of(wrong), parting }
+  steps = wrong else return Replay { right: Frozen.of(right), wrong: none, parting: none }
+  parting = find_parting(right, steps)
+  Replay { right: Frozen.of(right), wrong: Frozen.of(steps), parting }
 }
 
 fn find_parting(right: [Step], wrong: [Step]) -> Size? {
@@ -42,14 +46,29 @@ fn find_parting(right: [Step], wrong: [Step]) -> Size? {
   none
 }
 
-pub fn Replay.last(self) -> Size { max(@right.size, @wrong.size) - 1 }
+pub fn Replay.sides(self) -> List<Side> {
+  if @wrong is none { [:right] } else { [:right, :wrong] }
+}
+
+// A side's steps so far. A working that has ended stays as it is.
+pub fn Replay.shown(self, side: Side) -> [Step] {
+  spec all_steps = if side == :right { some(@right.value) } else { @wrong?.value }
+  claim all_steps is some(steps) and result == steps[..min(@at + 1, steps.size)]
+
+  match side {
+    :right => @right.first_items(@at + 1)
+    :wrong => (@wrong else panic("the right working is alone")).first_items(@at + 1)
+  }
+}
+
+pub fn Replay.last(self) -> Size { max(@right.size, @wrong?.size else 0) - 1 }
 
 pub fn Replay.is_at_parting(self) -> Bool { @parting == @at }
 
 pub fn Replay.is_past_parting(self) -> Bool {
   // That is, the workings had already written something different before the latest step.
   claim result
-    == (not @wrong.is_empty() and any at in 0..@at { not write_the_same(@right, @wrong, at) })
+    == (@wrong is some(wrong) and any at in 0..@at { not write_the_same(@right, wrong, at) })
 
   @parting is some(parting) and @at > parting
 }
@@ -86,10 +105,3 @@ pub fn Replay.go_back(edit self) {
 }
 
 pub fn Replay.restart(edit self) { @at = 0 }
-
-// The steps of one of the workings that are shown. One that has ended stays as it is.
-pub fn Replay.shown(self, steps: [Step]) -> [Step] {
-  claim result == steps[..min(@at + 1, steps.size)]
-
-  steps.first_items(@at + 1)
-}

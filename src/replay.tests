@@ -16,7 +16,7 @@ test "advancing stops at the first step that differs, which may be late" {
   var replay = replay_of("857 - 392", :smaller_from_larger)
   for _ in 0..20 { replay.advance() }
   expect replay.at == 3 and replay.is_at_parting()
-  expect replay.wrong[3].words == "Tens: turn it around instead, 9 − 5 = 4."
+  expect replay.shown(:wrong)[3].words == "Tens: turn it around instead, 9 − 5 = 4."
 }
 
 test "workings part where a borrow is missed, even if the digit comes out the same" {
@@ -29,7 +29,7 @@ test "carrying on goes past the parting, and going back stops there again" {
   replay.advance_all_the_way()
   replay.carry_on()
   replay.advance_all_the_way()
-  expect replay.at == 6 and replay.shown(replay.wrong).size == 6
+  expect replay.at == 6 and replay.shown(:wrong).size == 6
 
   for _ in 0..20 { replay.go_back() }
   expect replay.at == 0
@@ -50,10 +50,10 @@ test "a wrong answer's paper parts from the right one's" (a: u32, b: u16, operat
     answer = problem.answer(method) else continue
     if answer == problem.answer(:right) { continue }
 
-    replay = Replay(right, (working.of(problem, method) else panic("it got stuck")).steps)
-    at = replay.parting else panic("they never part")
-    expect 0 < at < min(replay.right.size, replay.wrong.size)
-    expect paper.after(replay.right[..at]) == paper.after(replay.wrong[..at])
-    expect paper.after(replay.right[..at + 1]) != paper.after(replay.wrong[..at + 1])
+    wrong = (working.of(problem, method) else panic("it got stuck")).steps
+    at = Replay(right, wrong).parting else panic("they never part")
+    expect 0 < at < min(right.size, wrong.size)
+    expect paper.after(right[..at]) == paper.after(wrong[..at])
+    expect paper.after(right[..at + 1]) != paper.after(wrong[..at + 1])
   }
 }

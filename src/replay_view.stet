@@ -3,8 +3,9 @@
 import extra/term_ui as ui
 import extra/tui { Color, Frame, Style }
 import ./homework_view
+import ./replay { Side }
 import ./sheet { Scroll, Sheet, Window }
-import ./viewing { Side, Viewing, passes_parting }
+import ./viewing { Viewing, passes_parting }
 
 // Long enough to read a step's words.
 const step_time = 2s
@@ -18,26 +19,17 @@ pub fn show(edit viewing: Viewing, problem_count: Size) {
   // Playing never passes the parting, and nor does any key but c.
   claim if passes_parting(old viewing, viewing) { ui.is_pressed(key: :char('c')) returned true }
 
-  // The right working is never passed off as the habit's, nor the habit's as the right one.
-  claim before pane(_, side, title, _) { (title == right_title) == (side == :right) }
-
   heading(viewing, problem_count)
-  var windows = List<(Side, Window)>()
+  var windows = Map<Side, Window>()
   ui.row(height: :fill, () => {
-    windows.push((:right, pane(viewing, :right, right_title, :green)))
-    if viewing.finding() is some(found) {
-      whose = if found.method is :pair(_) { "both habits" } else { "the habit" }
-      count = viewing.findings.size
-      which = if count > 1 { " ({viewing.choice + 1} of {count} that fit)" } else { "" }
-      windows.push((:wrong, pane(viewing, :wrong, "With {whose}{which}", :yellow)))
-    }
+    for side in viewing.replay.sides() { windows[side] = pane(viewing, side) }
   })
 
   status(viewing)
 
   // One side may be a column wider, but both go the same distance, so that they stay lined up.
-  if scrolling_key(windows[0].1) is some(distance) {
-    for (side, window) in windows { viewing.scroll_by(side, window, distance) }
+  if scrolling_key(windows[:right]) is some(distance) {
+    for side, window in windows { viewing.scroll_by(side, window, distance) }
   }
 
   shortcuts(edit viewing)
@@ -65,14 +57,19 @@ fn heading(viewing: Viewing, problem_count: Size) {
 }
 
 // Draws one side, and returns the window that its paper has, which the keys that scroll need.
-fn pane(viewing: Viewing, side: Side, title: Str, color: Color) -> Window {
+fn pane(viewing: Viewing, side: Side) -> Window {
+  // The right working is never passed off as the habit's, nor the habit's as the right one.
+  claim before ui.panel(title: shown_title) { (shown_title == right_title) == (side == :right) }
+
   // Each of this side's steps so far is drawn, and none that's still to come.
   claim before Sheet.draw(_, drawn, _, _, _) {
-    all_steps = if side == :right { viewing.replay.right.value } else { viewing.replay.wrong.value }
-    drawn == all_steps[..min(viewing.replay.at + 1, all_steps.size)]
+    replay = viewing.replay
+    all_steps = if side == :right { some(replay.right.value) } else { replay.wrong?.value }
+    all_steps is some(all) and drawn == all[..min(replay.at + 1, all.size)]
   }
 
-  steps = viewing.shown_steps(side)
+  (title, color) = title_and_color(viewing, side)
+  steps = viewing.replay.shown(side)
   latest = steps[steps.size - 1]
   sheet = viewing.sheet
   border_style = if viewing.replay.is_at_parting() { Style { color, bold: true } } else { Style {} }
@@ -95,6 +92,16 @@ fn pane(viewing: Viewing, side: Side, title: Str, color: Color) -> Window {
   })
 
   window
+}
+
+fn title_and_color(viewing: Viewing, side: Side) -> (Text, Color) {
+  if side == :right { return (right_title, :green) }
+
+  choice = viewing.choice else panic("the right working is alone")
+  whose = if viewing.findings[choice].method is :pair(_) { "both habits" } else { "the habit" }
+  count = viewing.findings.size
+  which = if count > 1 { " ({choice + 1} of {count} that fit)" } else { "" }
+  ("With {whose}{which}", :yellow)
 }
 
 // An arrow points each way that has more paper.

@@ -298,7 +298,7 @@ test "a scrolling key moves each side its own way, until a step or Tab drops tha
   screen.session.resize((24 + rng.below(30), 14 + rng.below(8)))
   var by_hand = List<Scroll>()
   for _ in 0..30 {
-    sheet = Sheet.around(model.workings[0], model.workings[1..].join([]))
+    sheet = Sheet.around(model.workings[0], model.workings.get(1))
     text = screen.text()
     panes = panes_of(text, sheet)
     var standing = List<Scroll>()

@@ -12,12 +12,15 @@ pub data Scroll { columns: Int = 0, rows: Int = 0 }
 // The cells that there are to draw in.
 pub data Window { columns: Size, rows: Size }
 
-pub fn Sheet.around(first: [Step], second: [Step] = []) -> Sheet {
+pub fn Sheet.around(first: [Step], second: [Step]? = none) -> Sheet {
   var sheet = Sheet { leftmost: 0, rightmost: 0, rows: 0, square: 2, problem_rows: 0 }
   sheet.make_room(first[0].marks)
   sheet.problem_rows = sheet.rows
   for step in first { sheet.make_room(step.marks) }
-  for step in second { sheet.make_room(step.marks) }
+  if second is some(steps) {
+    for step in steps { sheet.make_room(step.marks) }
+  }
+
   sheet
 }
 

@@ -3,20 +3,17 @@ import ./diagnosis { Entry, Finding }
 import ./method { Method }
 import ./paper { Step }
 import ./problem { Problem }
-import ./replay { Replay }
+import ./replay { Replay, Side }
 import ./sheet { Scroll, Sheet, Window }
 import ./working
-
-// The right working's half of the screen, or the habit's.
-pub type Side = right | wrong
 
 pub type Viewing {
   pub readonly index: Size,
   pub readonly entry: Entry,
   // The suggested habits and pairs that explain this problem, with the likeliest first.
   pub readonly findings: List<Finding>,
-  // A position in `findings`, or the one past its end for the right working alone.
-  pub readonly choice: Size,
+  // A position in `findings`, or none if the right working is shown alone.
+  pub readonly choice: Size?,
   pub readonly replay: Replay,
   pub readonly sheet: Sheet,
   pub readonly is_playing: Bool = false,
@@ -24,17 +21,17 @@ pub type Viewing {
   scrolls: Map<Side, Scroll> = Map(),
 }
   claim every found in @findings { @entry.is_explained_by(found.method) }
-  claim @choice <= @findings.size
-  claim is_replay_of(@replay, @entry.problem, @findings.get(@choice))
+  claim if @choice is some(at) { at < @findings.size }
+  claim is_replay_of(@replay, @entry.problem, chosen(@findings, @choice))
 
 // The replay has the problem's right working, and beside it the finding's, or else nothing.
 pub spec fn is_replay_of(replay: Replay, problem: Problem, finding: Finding?) -> Bool {
   working.of(problem, :right) is some(right)
     and replay.right.value == right.steps
     and if finding is some(found) {
-      working.of(problem, found.method) is some(wrong) and replay.wrong.value == wrong.steps
+      working.of(problem, found.method) is some(wrong) and replay.wrong?.value == wrong.steps
     } else {
-      replay.wrong.is_empty()
+      replay.wrong is none
     }
 }
 
@@ -49,31 +46,37 @@ pub spec fn Viewing.is_from(self, entries: [Entry]) -> Bool {
 
 pub fn Viewing.new(entries: [Entry], index: Size) -> Viewing {
   claim result.index == index and result.is_from(entries)
-  claim result.choice == 0 and result.replay.at == 0 and not result.is_playing
+  claim result.choice == if result.findings.is_empty() { none } else { some(0) }
+  claim result.replay.at == 0 and not result.is_playing
 
   entry = entries[index]
   findings = diagnosis.findings(entries).filter(found => entry.is_explained_by(found.method))
-  (replay, sheet) = prepare(entry.problem, findings.first())
-  Viewing { index, entry, findings, choice: 0, replay, sheet }
+  choice = choice_after(none, findings.size)
+  (replay, sheet) = prepare(entry.problem, chosen(findings, choice))
+  Viewing { index, entry, findings, choice, replay, sheet }
 }
+
+// The choices go round: each finding in turn, and then the right working alone.
+fn choice_after(choice: Size?, finding_count: Size) -> Size? {
+  next = if choice is some(at) { at + 1 } else { 0 }
+  if next < finding_count { next } else { none }
+}
+
+fn chosen(findings: [Finding], choice: Size?) -> Finding? { findings.get(try choice) }
 
 // The habit or pair that's named beside the replay.
 pub fn Viewing.finding(self) -> Finding? {
   claim is_replay_of(@replay, @entry.problem, result)
   claim if result is some(found) {
-    @entry.is_explained_by(found.method) and not @replay.wrong.is_empty()
+    @entry.is_explained_by(found.method) and @replay.wrong is some(wrong) and not wrong.is_empty()
   }
 
-  @findings.get(@choice)
-}
-
-pub fn Viewing.shown_steps(self, side: Side) -> [Step] {
-  @replay.shown(if side == :right { @replay.right.value } else { @replay.wrong.value })
+  chosen(@findings, @choice)
 }
 
 // Where a side's paper stands in a window of this size.
 pub fn Viewing.scroll_of(self, side: Side, window: Window) -> Scroll {
-  steps = @shown_steps(side)
+  steps = @replay.shown(side)
   @sheet.limit(@scrolls.get(side) else @sheet.follow(steps[steps.size - 1], window), window)
 }
 
@@ -147,7 +150,11 @@ pub fn Viewing.play_step(edit self) {
 
 // Keeps the step number, if stepping on from the start of the new replay gets that far.
 pub fn Viewing.choose_next(edit self) {
-  claim @choice == if old @choice == @findings.size { 0 } else { old @choice + 1 }
+  claim match old @choice {
+    some(at) => @choice == if at == @findings.size - 1 { none } else { some(at + 1) }
+    none => @choice == if @findings.is_empty() { none } else { some(0) }
+  }
+
   claim @replay.at == min(old @replay.at, @replay.parting else @replay.last())
   claim not @is_playing and @scrolls.is_empty()
 
@@ -157,8 +164,8 @@ pub fn Viewing.choose_next(edit self) {
   step = @replay.at
   @is_playing = false
   @scrolls.clear()
-  @choice = (@choice + 1) % (@findings.size + 1)
-  (@replay, @sheet) = prepare(@entry.problem, @findings.get(@choice))
+  @choice = choice_after(@choice, @findings.size)
+  (@replay, @sheet) = prepare(@entry.problem, chosen(@findings, @choice))
   @replay.skip_to(step)
 }
 
@@ -167,7 +174,7 @@ fn prepare(problem: Problem, finding: Finding?) -> (Replay, Sheet) {
   claim is_replay_of(result.0, problem, finding) and result.0.at == 0
 
   right = steps_of(problem, :right)
-  wrong: List<Step> = if finding is some(found) { steps_of(problem, found.method) } else { [] }
+  wrong = finding.map(found => steps_of(problem, found.method))
   sheet = Sheet.around(right, wrong)
   (Replay(right, wrong), sheet)
 }
