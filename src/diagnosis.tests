@@ -1,6 +1,5 @@
-import ./helpers { drawn_questions, entry_of, method_of, problem_of }
+import ./helpers { drawn_questions, entry_of, method_of, problem_for, working_of }
 import ./plain_model
-import ./working
 
 fn findings_for(lines: [Str]) -> List<Finding> { findings(lines.map(line => entry_of(line))) }
 
@@ -149,7 +148,7 @@ test "in a tie, a habit comes before a pair, and pairs go by their first habit a
 // The most digits that an answer could have, going by the method's paper: those that it writes,
 // even if they're then crossed out, and a 0 over each digit of a dividend that comes before those.
 fn room_on_paper(problem: Problem, method: Method) -> Int {
-  done = working.of(problem, method) else panic("it got stuck")
+  done = working_of(problem, method)
   places = done.steps
     .flat_map(step => step.marks.map(mark => mark.spot))
     .filter(spot => spot.row == done.answer_row and spot.place >= 0)
@@ -161,7 +160,7 @@ fn room_on_paper(problem: Problem, method: Method) -> Int {
 
 test "an answer is kept as written, and fits a method only if its paper could read so" (seed: u64) {
   for question in drawn_questions(seed, 1) {
-    problem = problem_of(question.first, question.operator, question.second)
+    problem = problem_for(question)
     for (method, given) in question.wrong_answers() {
       room = room_on_paper(problem, method)
       (whole, _) = given.cut(' ')
@@ -173,7 +172,7 @@ test "an answer is kept as written, and fits a method only if its paper could re
       }
 
       if question.operator == :divided_by and given == whole {
-        steps = (working.of(problem, method) else panic("it got stuck")).steps
+        steps = working_of(problem, method).steps
         is_nothing_left = not steps.any(step => step.words.contains("is ignored"))
         entry = entry_of("{question} = {given} r 0")
         expect entry.is_explained_by(method) == is_nothing_left

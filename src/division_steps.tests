@@ -1,18 +1,10 @@
-import ./habit { Habit }
-import ./helpers { different_workings, drawn_divisions, entry_of, method_of, picture, problem_of }
+import ./helpers { different_workings, drawn_divisions, picture, problem_of, steps_of }
 import ./method { Method }
 import ./pencil { Page, read_words, squares_read }
 import ./plain_model { digit, length, worth }
 
-fn steps_of(question: Str, habit: Habit?, other: Habit? = none) -> List<Step> {
-  problem = entry_of("{question} = 0").problem
-  method = method_of(habit, other)
-  :division(done) = (problem.work(method) else panic("it got stuck")) else panic("it isn't one")
-  lay_out(problem, done.moves).steps
-}
-
 test "a division goes down the page, with a 0 and a remainder on top" {
-  steps = steps_of("4871 / 12", none)
+  steps = steps_of("4871 / 12")
   expect picture(steps) == """
             4 0 5 r 1 1
         ┌────────
@@ -36,11 +28,12 @@ test "a division goes down the page, with a 0 and a remainder on top" {
     "5 × 12 = 60. Write that under 71.",
     "71 − 60 = 11.",
     "There's nothing more to bring down, so the remainder is 11.",
+    "So 4871 ÷ 12 = 405 r 11.",
   ]
 }
 
 test "a dividend that's too small is all remainder" {
-  expect picture(steps_of("17 / 250", none)) == """
+  expect picture(steps_of("17 / 250")) == """
               0 r 1 7
           ┌────
     2 5 0 │ 1 7

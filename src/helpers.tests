@@ -4,7 +4,7 @@ import ./diagnosis { Entry }
 import ./habit { Habit }
 import ./method { Method, Pair }
 import ./number { Number }
-import ./paper { Step }
+import ./paper { Step, Working }
 import ./plain_model { Question }
 import ./problem { Operator, Problem }
 import ./sheet { Scroll, Sheet, Window }
@@ -37,6 +37,20 @@ pub fn problem_of(a: Int, operator: Operator, b: Int) -> Problem {
   }
 
   Problem(number_of(first), operator, number_of(second)) else panic("it has no answer")
+}
+
+pub fn problem_for(question: Question) -> Problem {
+  problem_of(question.first, question.operator, question.second)
+}
+
+// For a method that doesn't get stuck.
+pub fn working_of(problem: Problem, method: Method = :right) -> Working {
+  working.of(problem, method) else panic("it got stuck")
+}
+
+// The steps for a problem as it's typed, such as "503 - 278", with no habit, one or a pair.
+pub fn steps_of(typed: Str, habit: Habit? = none, other: Habit? = none) -> List<Step> {
+  working_of(entry_of("{typed} = 0").problem, method_of(habit, other)).steps
 }
 
 // Pairs of numbers of up to eight digits. Many habits only show at a 0, or at a 1 that has lent,

@@ -1,18 +1,9 @@
-import ./habit { Habit }
-import ./helpers { different_workings, drawn_pairs, entry_of, method_of, picture, problem_of }
+import ./helpers { different_workings, drawn_pairs, picture, problem_of, steps_of }
 import ./pencil { Page, read_words, squares_read }
 import ./plain_model
 
-fn steps_of(question: Str, habit: Habit?, other: Habit? = none) -> List<Step> {
-  problem = entry_of("{question} = 0").problem
-  method = method_of(habit, other)
-  :multiplication(done) =
-    (problem.work(method) else panic("it got stuck")) else panic("it isn't one")
-  lay_out(problem, done.moves, method).steps
-}
-
 test "each row is written in its place, and then they're added" {
-  steps = steps_of("68 x 47", none)
+  steps = steps_of("68 x 47")
   expect picture(steps) == """
            3
            6 8
@@ -36,11 +27,12 @@ test "each row is written in its place, and then they're added" {
     "Tens: 7 + 2 = 9. Write 9.",
     "Hundreds: 4 + 7 = 11. Write 1 and carry 1.",
     "Thousands: there's only 2, and the carried 1 makes 3. Write 3.",
+    "So 68 × 47 = 3196.",
   ]
 }
 
 test "one row is the answer, with nothing to add" {
-  expect picture(steps_of("476 x 3", none)) == """
+  expect picture(steps_of("476 x 3")) == """
        2 1
        4 7 6
      ×     3
@@ -50,8 +42,8 @@ test "one row is the answer, with nothing to add" {
 }
 
 test "a row's carries are rubbed out before the next row" {
-  expect not picture(steps_of("68 x 17", none)).contains("5\n")
-  expect picture(steps_of("68 x 17", none)[..4]).contains("5\n")
+  expect not picture(steps_of("68 x 17")).contains("5\n")
+  expect picture(steps_of("68 x 17")[..4]).contains("5\n")
 }
 
 test "each wrong move is put into words" {

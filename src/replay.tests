@@ -1,16 +1,8 @@
 import ./habit { Habit }
-import ./helpers { all_methods, entry_of, method_of, problem_of }
-import ./problem { Operator, Problem }
-import ./working
+import ./helpers { all_methods, problem_of, steps_of, working_of }
+import ./problem { Operator }
 
-fn steps_of(problem: Problem, habit: Habit?) -> List<Step> {
-  if working.of(problem, method_of(habit)) is some(done) { done.steps } else { [] }
-}
-
-fn replay_of(question: Str, habit: Habit) -> Replay {
-  problem = entry_of("{question} = 0").problem
-  Replay(steps_of(problem, none), steps_of(problem, habit))
-}
+fn replay_of(typed: Str, habit: Habit) -> Replay { Replay(steps_of(typed), steps_of(typed, habit)) }
 
 test "advancing stops at the first step that differs, which may be late" {
   var replay = replay_of("857 - 392", :smaller_from_larger)
@@ -38,19 +30,19 @@ test "carrying on goes past the parting, and going back stops there again" {
 }
 
 test "a working that's alone runs to its end" {
-  var replay = Replay(steps_of(problem_of(857, :minus, 392), none))
+  var replay = Replay(steps_of("857 - 392"))
   for _ in 0..20 { replay.advance() }
   expect replay.right[replay.at].words == "So 857 − 392 = 465."
 }
 
 test "a wrong answer's paper parts from the right one's" (a: u32, b: u16, operator: Operator) {
   problem = problem_of(a, operator, b)
-  right = steps_of(problem, none)
+  right = working_of(problem).steps
   for method in all_methods(operator) {
     answer = problem.answer(method) else continue
     if answer == problem.answer(:right) { continue }
 
-    wrong = (working.of(problem, method) else panic("it got stuck")).steps
+    wrong = working_of(problem, method).steps
     at = Replay(right, wrong).parting else panic("they never part")
     expect 0 < at < min(right.size, wrong.size)
     expect paper.after(right[..at]) == paper.after(wrong[..at])

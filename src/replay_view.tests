@@ -2,12 +2,11 @@
 import random
 import ./fake_screen { Screen, down, end, home, left, right, squeezed, up }
 import ./habit { Habit }
-import ./helpers { drawn_questions, problem_of }
+import ./helpers { drawn_questions, problem_for, working_of }
 import ./method { Method }
 import ./paper { Spot, Step }
 import ./plain_model { Question }
 import ./sheet { Scroll, Sheet, Window }
-import ./working
 
 // `choice` is a position in `methods`, or the one past their end for the right way alone. While
 // it's playing, `seconds_left` is the time until the next step.
@@ -22,8 +21,7 @@ data Model {
 }
 
 fn Model.steps(self, method: Method) -> List<Step> {
-  problem = problem_of(@question.first, @question.operator, @question.second)
-  (working.of(problem, method) else panic("it got stuck")).steps
+  working_of(problem_for(@question), method).steps
 }
 
 // The parting is found as a parent would find it, by comparing the two papers after each step.

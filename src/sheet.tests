@@ -1,6 +1,5 @@
 import random
-import ./helpers { different_workings, drawn_questions, problem_of }
-import ./working
+import ./helpers { different_workings, drawn_questions, problem_for, steps_of, working_of }
 
 fn cells(frame: Frame) -> List<List<Char>> {
   frame.runs().map(row => row.map(run => run.text).join("").pad_end(frame.columns).char_list())
@@ -9,8 +8,7 @@ fn cells(frame: Frame) -> List<List<Char>> {
 test "scrolling only hides part of the paper, and keeps the problem over its columns" (seed: u64) {
   var rng = random.new(seed)
   for question in drawn_questions(seed, 2) {
-    problem = problem_of(question.first, question.operator, question.second)
-    steps = (working.of(problem, :right) else panic("it got stuck")).steps
+    steps = working_of(problem_for(question)).steps
     sheet = Sheet.around(steps)
     (columns, rows) = (sheet.columns(), sheet.rows)
     whole = cells(sheet.draw(steps, :usual, Window { columns, rows }, Scroll {}))
@@ -58,7 +56,7 @@ fn check_in_sight(sheet: Sheet, steps: [Step], edit rng: random.Rng) {
 test "what a step writes, or else reads, is in sight in any window with room for it" (seed: u64) {
   var rng = random.new(seed)
   for question in drawn_questions(seed, 1) {
-    workings = different_workings(problem_of(question.first, question.operator, question.second))
+    workings = different_workings(problem_for(question))
     (right, other) = (workings[0].1, workings[rng.below(workings.size)].1)
     sheet = Sheet.around(right, other)
     for count in 2..=other.size { check_in_sight(sheet, other[..count], edit rng) }
@@ -66,7 +64,7 @@ test "what a step writes, or else reads, is in sight in any window with room for
 }
 
 test "what's crossed out, small, just written or just read is drawn so" {
-  steps = (working.of(problem_of(653, :minus, 128), :right) else panic("it got stuck")).steps
+  steps = steps_of("653 - 128")
   sheet = Sheet.around(steps)
   window = Window { columns: sheet.columns(), rows: sheet.rows }
   (count, crossed_out, small, written, looked_at) = each(

@@ -1,17 +1,10 @@
 import ./habit { Habit }
-import ./helpers { different_workings, drawn_pairs, entry_of, method_of, picture, problem_of }
+import ./helpers { different_workings, drawn_pairs, picture, problem_of, steps_of }
 import ./method { Method }
 import ./pencil { Page, read_words, squares_read }
 
-fn steps_of(question: Str, habit: Habit?) -> List<Step> {
-  problem = entry_of("{question} = 0").problem
-  method = method_of(habit)
-  :subtraction(done) = (problem.work(method) else panic("it got stuck")) else panic("it isn't one")
-  lay_out(problem, done.moves).steps
-}
-
 test "borrows are written above the digits that they replace" {
-  steps = steps_of("503 - 278", none)
+  steps = steps_of("503 - 278")
   expect picture(steps) == """
          4  9 13
          5  0  3
@@ -26,11 +19,12 @@ test "borrows are written above the digits that they replace" {
     "Ones: 13 − 8 = 5.",
     "Tens: 9 − 7 = 2.",
     "Hundreds: 4 − 2 = 2.",
+    "So 503 − 278 = 225.",
   ]
 }
 
 test "only the digits that were rewritten are crossed out" {
-  marks = paper.after(steps_of("653 - 128", none)).values()
+  marks = paper.after(steps_of("653 - 128")).values()
   expect marks.filter(each => each.ink == :crossed_out).map(each => each.text) == ["3", "5"]
 }
 
@@ -72,7 +66,7 @@ test "a 10 is written whole, and the results to its left move over" {
 }
 
 test "columns past the millions are numbered" {
-  expect steps_of("10000000 - 1", none)[2].words
+  expect steps_of("10000000 - 1")[2].words
     == "Borrow from column 8: 1 becomes 0, and 0 becomes 10 in the millions."
 }
 

@@ -1,4 +1,6 @@
-import ./helpers { all_methods, different_workings, drawn_questions, problem_of }
+import ./helpers {
+  all_methods, different_workings, drawn_questions, problem_for, problem_of, working_of,
+}
 import ./plain_model { worth }
 import ./problem { Operator }
 
@@ -22,8 +24,6 @@ fn row_value(steps: [Step], row: Size) -> i128 {
   total
 }
 
-fn right_working(problem: Problem) -> Working { of(problem, :right) else panic("it got stuck") }
-
 test "the paper shows the answer that a method gives" (a: u32, b: u16, operator: Operator) {
   problem = problem_of(a, operator, b)
   for method in all_methods(operator) {
@@ -34,13 +34,13 @@ test "the paper shows the answer that a method gives" (a: u32, b: u16, operator:
 }
 
 test "each digit of a difference is in its column" (difference: u32, b: u32) {
-  working = right_working(problem_of(Int(difference) + b, :minus, b))
+  working = working_of(problem_of(Int(difference) + b, :minus, b))
   expect row_value(working.steps, working.answer_row) == difference
 }
 
 test "each digit of each row of a product is in its column" (a: u32, b: u32) {
   problem = problem_of(a, :times, b)
-  working = right_working(problem)
+  working = working_of(problem)
   expect row_value(working.steps, working.answer_row) == i128(a) * b
   if b < 10 { return }
 
@@ -51,7 +51,7 @@ test "each digit of each row of a product is in its column" (a: u32, b: u32) {
 
 test "each digit of a quotient, and of what's taken away, is in its column" (a: u32, b: u16) {
   divisor = max(Int(b), 1)
-  working = right_working(problem_of(a, :divided_by, divisor))
+  working = working_of(problem_of(a, :divided_by, divisor))
   expect row_value(working.steps, working.answer_row) == a / divisor
 
   var left: i128 = a, row: Size = 3
@@ -67,7 +67,7 @@ test "each digit of a quotient, and of what's taken away, is in its column" (a: 
 }
 
 test "each equation in the right working's words is true" (a: u32, b: u16, operator: Operator) {
-  for step in right_working(problem_of(a, operator, b)).steps {
+  for step in working_of(problem_of(a, operator, b)).steps {
     words = step.words.words().map(word => word.trim_chars(ascii_set(".,")))
     at = words.find("=") else continue
     numbers = [at - 3, at - 1, at + 1].map(i => words[i].to_int() else panic("{step.words}"))
@@ -81,7 +81,7 @@ test "each equation in the right working's words is true" (a: u32, b: u16, opera
 }
 
 test "zeros at the front of an answer are crossed out at the end" {
-  steps = right_working(problem_of(503, :minus, 498)).steps
+  steps = working_of(problem_of(503, :minus, 498)).steps
   last = steps[steps.size - 1]
   expect last.words == "A 0 at the front isn't needed. So 503 − 498 = 5."
   expect last.marks.map(mark => (mark.spot.place, mark.ink))
@@ -90,8 +90,7 @@ test "zeros at the front of an answer are crossed out at the end" {
 
 test "no method writes over a digit, except to cross it out or to change a small one" (seed: u64) {
   for question in drawn_questions(seed, 2) {
-    problem = problem_of(question.first, question.operator, question.second)
-    for (_, steps) in different_workings(problem) {
+    for (_, steps) in different_workings(problem_for(question)) {
       var written = Map<paper.Spot, Mark>()
       for mark in steps.flat_map(step => copy step.marks) {
         if written.get(mark.spot) is some(earlier) and earlier.ink != :note {
@@ -106,7 +105,7 @@ test "no method writes over a digit, except to cross it out or to change a small
 
 test "each method's last step reads off its answer, and only crosses out zeros" (seed: u64) {
   for question in drawn_questions(seed, 2) {
-    problem = problem_of(question.first, question.operator, question.second)
+    problem = problem_for(question)
     for (method, steps) in different_workings(problem) {
       answer = question.answer(method) else panic("the model got stuck")
       (last, before) = (steps[steps.size - 1], paper.after(steps[..steps.size - 1]))
