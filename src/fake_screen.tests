@@ -13,6 +13,9 @@ pub const end = "\x1b[F"
 pub const escape = "\x1b"
 pub const erase_line = "\x15"
 
+// What a terminal sends when this text is pasted.
+pub fn paste(text: Str) -> Text { "\x1b[200~{text}\x1b[201~" }
+
 pub data Screen { app: App = App {}, session: ui.Session = ui.Session.new((80, 24)) }
 
 pub fn Screen.frame(edit self) -> tui.Frame {

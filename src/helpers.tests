@@ -53,32 +53,35 @@ pub fn steps_of(typed: Str, habit: Habit? = none, other: Habit? = none) -> List<
   working_of(entry_of("{typed} = 0").problem, method_of(habit, other)).steps
 }
 
-// Pairs of numbers of up to eight digits. Many habits only show at a 0, or at a 1 that has lent,
-// so half of the digits are those.
-pub fn drawn_pairs(seed: u64, count: Size) -> List<(Int, Int)> {
-  var rng = random.new(seed), pairs = List<(Int, Int)>()
-  for _ in 0..count { pairs.push((drawn_number(edit rng), drawn_number(edit rng))) }
-  pairs
+// Two numbers for each problem, of up to eight digits. Many habits only show at a 0, or at a 1 that
+// has lent, so half of the digits are those.
+pub fn drawn_operands(seed: u64, count: Size) -> List<(Int, Int)> {
+  var rng = random.new(seed), operands = List<(Int, Int)>()
+  for _ in 0..count {
+    operands.push((drawn_number(edit rng), drawn_number(edit rng)))
+  }
+
+  operands
 }
 
 // Dividends and divisors. Every other one has its zeros in the quotient, and not in the dividend.
 pub fn drawn_divisions(seed: u64, count: Size) -> List<(Int, Int)> {
-  var rng = random.new(seed), pairs = List<(Int, Int)>()
+  var rng = random.new(seed), operands = List<(Int, Int)>()
   for index in 0..count {
     drawn = drawn_number(edit rng)
     divisor = max(drawn_number(edit rng, longest: 4), 1)
     remainder = drawn_number(edit rng, longest: 2) % divisor
-    pairs.push((if index % 2 == 0 { drawn } else { drawn * divisor + remainder }, divisor))
+    operands.push((if index % 2 == 0 { drawn } else { drawn * divisor + remainder }, divisor))
   }
 
-  pairs
+  operands
 }
 
 // As many problems of each operation as `count` says.
 pub fn drawn_questions(seed: u64, count: Size) -> List<Question> {
-  pairs = drawn_pairs(seed, count)
-  pairs.map(((a, b)) => Question { first: max(a, b), operator: :minus, second: min(a, b) })
-    + pairs.map(((first, second)) => Question { first, operator: :times, second })
+  operands = drawn_operands(seed, count)
+  operands.map(((a, b)) => Question { first: max(a, b), operator: :minus, second: min(a, b) })
+    + operands.map(((first, second)) => Question { first, operator: :times, second })
     + drawn_divisions(seed, count)
       .map(((first, second)) => Question { first, operator: :divided_by, second })
 }

@@ -1,6 +1,6 @@
 // Compares the whole of the first screen with a plain list, which the plain model marks.
 import random
-import ./fake_screen { Screen, down, end, erase_line, escape, panel_rows, squeezed, up }
+import ./fake_screen { Screen, down, end, erase_line, escape, panel_rows, paste, squeezed, up }
 import ./habit { Habit }
 import ./helpers { drawn_questions }
 import ./plain_model { Question, fewest_habits, habits_of }
@@ -16,7 +16,7 @@ fn Marked.new(question: Question, written: Str) -> Marked {
 
 fn Marked.is_right(self) -> Bool { @written == @question.right_answer() }
 
-fn Marked.pasted(self) -> Text { "\x1b[200~{@question} = {@written}\x1b[201~" }
+fn Marked.pasted(self) -> Text { paste("{@question} = {@written}") }
 
 // The answer is right, or a habit's or a pair's, or one of those with a digit too many.
 fn drawn_answer(questions: [Question], edit rng: random.Rng) -> Marked {

@@ -41,7 +41,7 @@ test "it says so if there's no terminal" {
 
 // Runs the program on an empty list, and returns what it shows after these bursts of keys, which
 // come `gap` apart. It has to be still running a second after the last.
-fn screen_after(bursts: [Text], gap: Duration = 1s) -> Text {
+fn terminal_after(bursts: [Text], gap: Duration = 1s) -> Text {
   run_as_written()
   Stdout.out.clear()
   start = Clock.monotonic()
@@ -67,9 +67,9 @@ const second_row = "2 52 − 38 26 14 ✗ 1 habit fits"
 
 test "s does nothing once there's a problem, and of the list's keys only q works in a replay" {
   (listing, replaying) = ("52 - 38 = 26\r\r", "52 - 38 = 26\r\r\r")
-  expect screen_after([listing, "s"]) == screen_after([listing])
+  expect terminal_after([listing, "s"]) == terminal_after([listing])
   for key in ["d", "e", "a", "s", "7"] {
-    expect (key, screen_after([replaying, key])) == (key, screen_after([replaying]))
+    expect (key, terminal_after([replaying, key])) == (key, terminal_after([replaying]))
   }
 
   Stdout.out.clear()
@@ -79,31 +79,31 @@ test "s does nothing once there's a problem, and of the list's keys only q works
 }
 
 test "Alt-D deletes the next word of the line, and no problem" {
-  expect problem_rows(screen_after(["{two_problems}47 x 36 = 14", home, alt("d"), "48\r"]))
+  expect problem_rows(terminal_after(["{two_problems}47 x 36 = 14", home, alt("d"), "48\r"]))
     == [first_row, second_row, "3 48 × 36 14 1728 ✗ no habit fits"]
 }
 
 test "Alt-Q leaves the line open, and Alt-Backspace deletes its previous word" {
   typing = "{two_problems}47 x 36 = 14"
-  expect screen_after([typing, alt("q")]) == screen_after([typing])
-  expect problem_rows(screen_after([typing, alt("q"), alt("\x7f"), "1692\r"]))
+  expect terminal_after([typing, alt("q")]) == terminal_after([typing])
+  expect problem_rows(terminal_after([typing, alt("q"), alt("\x7f"), "1692\r"]))
     == [first_row, second_row, "3 47 × 36 1692 1692 ✓ right"]
 }
 
 test "Alt-D and Alt-Q do nothing in the list or a replay, which Esc alone still leaves" {
   (listing, replaying) = ("{two_problems}\r", "{two_problems}\r\r")
   for keys in [listing, replaying] {
-    expect screen_after([keys, alt(each("d", "q"))]) == screen_after([keys])
+    expect terminal_after([keys, alt(each("d", "q"))]) == terminal_after([keys])
   }
 
-  expect screen_after([replaying, escape]) == screen_after([listing])
+  expect terminal_after([replaying, escape]) == terminal_after([listing])
 }
 
 test "Alt-B and Alt-F move by a word in a problem that's being changed" {
   changing = "{two_problems}\re"
-  expect problem_rows(screen_after([changing, alt("b"), alt("d"), "14\r"]))
+  expect problem_rows(terminal_after([changing, alt("b"), alt("d"), "14\r"]))
     == [first_row, "2 52 − 38 14 14 ✓ right"]
-  expect problem_rows(screen_after([changing, home, alt("f"), alt("f"), "\x7f\x7f26\r"]))
+  expect problem_rows(terminal_after([changing, home, alt("f"), alt("f"), "\x7f\x7f26\r"]))
     == [first_row, "2 52 − 26 26 26 ✓ right"]
 }
 
@@ -113,13 +113,13 @@ test "a word is a run of letters and digits" {
     ("{home}{alt("d")}", "= 1,036"),
     ("{alt(left)}{alt(left)}{alt("d")}", "12x3 = ,036"),
   )
-  expect panel_rows(screen_after(["12x3 = 1,036", keys]), "Add") == [line]
+  expect panel_rows(terminal_after(["12x3 = 1,036", keys]), "Add") == [line]
 }
 
 test "Esc is taken as Alt only if the next key comes within 50 ms" {
   bursts: List<Text> = ["{two_problems}47", escape, "a"]
-  expect panel_rows(screen_after(bursts, gap: 49ms), "Add") == ["47"]
-  expect panel_rows(screen_after(bursts, gap: 51ms), "Add") == ["problem = your child's answer"]
+  expect panel_rows(terminal_after(bursts, gap: 49ms), "Add") == ["47"]
+  expect panel_rows(terminal_after(bursts, gap: 51ms), "Add") == ["problem = your child's answer"]
 }
 
 // The keys that lead to each place where a key can be pressed.
@@ -135,18 +135,18 @@ const other_places: List<Text> = [
 test "Alt with any character does nothing, apart from the line's keys for words" {
   set_time_limit(120s)
   keys = each(open_lines + other_places)
-  unchanged = screen_after([keys])
+  unchanged = terminal_after([keys])
 
   // These take in Enter, Tab, Backspace, Esc and each letter with Ctrl.
   for key in List.filled_by(128, code => "{Char(u8(code))}") + ["é", "×"] {
     if open_lines.has(keys) and key is "b" | "d" | "f" | "\x7f" { continue }
-    expect (key, screen_after([keys, alt(key)])) == (key, unchanged)
+    expect (key, terminal_after([keys, alt(key)])) == (key, unchanged)
   }
 }
 
 test "no other key with Alt closes the line, changes a problem or quits" {
   keys = each(open_lines + other_places[1..3])
-  rows = problem_rows(screen_after([keys]))
+  rows = problem_rows(terminal_after([keys]))
 
   // A terminal may put Esc before a key's sequence, or else say Alt inside it.
   sequences = ["A", "B", "C", "D", "H", "F", "2~", "3~", "5~", "6~"].flat_map(code => {
@@ -155,7 +155,7 @@ test "no other key with Alt closes the line, changes a problem or quits" {
   })
 
   for key in sequences + ["b", "d", "f", "\x7f"].map(letter => alt(letter)) {
-    screen = screen_after([keys, key])
+    screen = terminal_after([keys, key])
     expect (key, problem_rows(screen)) == (key, rows)
     expect (key, screen.contains("back to the list")) == (key, open_lines.has(keys))
   }
@@ -164,5 +164,5 @@ test "no other key with Alt closes the line, changes a problem or quits" {
 test "Alt-Esc does no harm when another key is already waiting behind it" {
   keys = each(open_lines + other_places)
   waiting = each("q", alt("q"), alt(escape))
-  expect screen_after([keys, alt(escape) + waiting]) == screen_after([keys])
+  expect terminal_after([keys, alt(escape) + waiting]) == terminal_after([keys])
 }

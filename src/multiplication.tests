@@ -1,5 +1,5 @@
 import ./habit { Habit }
-import ./helpers { all_methods, drawn_pairs, method_of, number_of }
+import ./helpers { all_methods, drawn_operands, method_of, number_of }
 import ./plain_model
 
 fn answer(top: Int, bottom: Int, habit: Habit?, other: Habit? = none) -> Text {
@@ -72,7 +72,7 @@ test "no habit panics" (top: u64, bottom: u64, habit: Habit) {
 }
 
 test "each method gives the plain model's product" (seed: u64) {
-  for (top, bottom) in drawn_pairs(seed, 10) {
+  for (top, bottom) in drawn_operands(seed, 10) {
     for method in all_methods(:times) {
       given = "{work(number_of(top), number_of(bottom), method).product}"
       expected = "{plain_model.product(top, bottom, plain_model.habits_of(method))}"

@@ -1,4 +1,4 @@
-import ./helpers { different_workings, drawn_pairs, picture, problem_of, steps_of }
+import ./helpers { different_workings, drawn_operands, picture, problem_of, steps_of }
 import ./pencil { Page, read_words, squares_read }
 import ./plain_model
 
@@ -214,7 +214,7 @@ fn follow_each_method(top: Int, bottom: Int) {
 }
 
 test "each method's words are true, and its rows and carries are in their columns" (seed: u64) {
-  for (top, bottom) in drawn_pairs(seed, 2) { follow_each_method(top, bottom) }
+  for (top, bottom) in drawn_operands(seed, 2) { follow_each_method(top, bottom) }
 }
 
 test "a carry of more than 9 goes above the next column too" {

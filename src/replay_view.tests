@@ -1,6 +1,6 @@
 // Compares the second screen with a plain model of its keys, on problems of each operation.
 import random
-import ./fake_screen { Screen, down, end, home, left, right, squeezed, up }
+import ./fake_screen { Screen, down, end, home, left, paste, right, squeezed, up }
 import ./habit { Habit }
 import ./helpers { drawn_questions, problem_for, working_of }
 import ./method { Method }
@@ -119,7 +119,7 @@ fn check_screen(text: Str, model: Model) {
   expect lines[top].count("╭") == model.workings.size
   width = screen_width / model.workings.size
   for side, all_steps in model.workings {
-    rows = lines[top..lines.size - 3].map(line => cells(line, side * width + 1, width - 2))
+    rows = lines[top..lines.size - 3].map(line => part_of_line(line, side * width + 1, width - 2))
     expect squeezed(rows[0].replace("─", ""))
       == if side == 0 { "The right way" } else { model.title() }
 
@@ -130,7 +130,7 @@ fn check_screen(text: Str, model: Model) {
   }
 }
 
-fn cells(line: Str, from: Size, count: Size) -> Text {
+fn part_of_line(line: Str, from: Size, count: Size) -> Text {
   var text = ""
   for letter in line.char_list()[from..from + count] { text.push_char(letter) }
   text.trim_end()
@@ -145,7 +145,7 @@ fn open(question: Question, written: Str) -> (Screen, Model) {
   }
 
   model.choose(0)
-  check_screen(screen.press("\x1b[200~{question} = {written}\x1b[201~\r\r\r"), model)
+  check_screen(screen.press(paste("{question} = {written}") + "\r\r\r"), model)
   (screen, model)
 }
 
@@ -236,7 +236,7 @@ fn play_to_parting(question: Question, method: Method) {
 
 // The first row under the problem, on each side of a division's replay at 80 by 24.
 fn rows_under_problem(screen: Str) -> List<Text> {
-  [2, 42].map(from => squeezed(cells(screen.lines()[6], from, 36)))
+  [2, 42].map(from => squeezed(part_of_line(screen.lines()[6], from, 36)))
 }
 
 test "each side scrolls from where it stands, and stops at its own edge" {
@@ -304,7 +304,10 @@ test "a scrolling key moves each side its own way, until a step or Tab drops tha
       steps = model.workings[side].first_items(model.at + 1)
       scroll = by_hand.get(side) else sheet.follow(steps[steps.size - 1], pane.window)
       rows = text.lines()[pane.top..pane.top + pane.window.rows]
-      expect rows.map(line => cells(line, pane.left, pane.window.columns)).join("\n").trim_end()
+      expect rows
+          .map(line => part_of_line(line, pane.left, pane.window.columns))
+          .join("\n")
+          .trim_end()
         == sheet.draw(steps, :usual, pane.window, scroll).text().trim_end()
       standing.push(scroll)
     }

@@ -1,7 +1,7 @@
 import random
 import ./helpers { different_workings, drawn_questions, problem_for, steps_of, working_of }
 
-fn cells(frame: Frame) -> List<List<Char>> {
+fn grid_of(frame: Frame) -> List<List<Char>> {
   frame.runs().map(row => row.map(run => run.text).join("").pad_end(frame.columns).char_list())
 }
 
@@ -11,7 +11,7 @@ test "scrolling only hides part of the paper, and keeps the problem over its col
     steps = working_of(problem_for(question)).steps
     sheet = Sheet.around(steps)
     (columns, rows) = (sheet.columns(), sheet.rows)
-    whole = cells(sheet.draw(steps, :usual, Window { columns, rows }, Scroll {}))
+    whole = grid_of(sheet.draw(steps, :usual, Window { columns, rows }, Scroll {}))
 
     window = Window { columns: 1 + rng.below(columns), rows: 1 + rng.below(rows) }
     furthest = Scroll { columns: columns - window.columns, rows: rows - window.rows }
@@ -21,7 +21,7 @@ test "scrolling only hides part of the paper, and keeps the problem over its col
     problem_rows = if question.operator == :divided_by { 3 } else { 4 }
     pinned = if window.rows >= 2 * problem_rows { problem_rows } else { 0 }
     in_sight = whole[..pinned] + whole[pinned + scroll.rows..window.rows + scroll.rows]
-    expect cells(sheet.draw(steps, :usual, window, scroll))
+    expect grid_of(sheet.draw(steps, :usual, window, scroll))
       == in_sight.map(row => copy row[scroll.columns..scroll.columns + window.columns])
   }
 }

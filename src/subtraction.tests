@@ -1,5 +1,5 @@
 import ./habit { Habit }
-import ./helpers { all_methods, drawn_pairs, method_of, number_of }
+import ./helpers { all_methods, drawn_operands, method_of, number_of }
 import ./plain_model
 
 fn answer(top: Int, bottom: Int, habit: Habit?, other: Habit? = none) -> Text? {
@@ -104,7 +104,7 @@ fn check_against_model(top: Int, bottom: Int, methods: [Method]) {
 
 test "each method gives the plain model's difference" (seed: u64) {
   methods = all_methods(:minus)
-  for (a, b) in drawn_pairs(seed, 20) { check_against_model(max(a, b), min(a, b), methods) }
+  for (a, b) in drawn_operands(seed, 20) { check_against_model(max(a, b), min(a, b), methods) }
 }
 
 test "each method gives the plain model's difference, for any four digits from 0, 1 and 7" {
@@ -117,7 +117,7 @@ test "each method gives the plain model's difference, for any four digits from 0
 
 test "a method only gets stuck if it can use up the columns that could lend" (seed: u64) {
   methods = all_methods(:minus)
-  for (a, b) in drawn_pairs(seed, 20) {
+  for (a, b) in drawn_operands(seed, 20) {
     (top, bottom) = (number_of(max(a, b)), number_of(min(a, b)))
     stuck = methods.filter(method => work(top, bottom, method) is none)
     expect (a, b, stuck.filter(method => not method.has(:jumps_over_zeros))) == (a, b, [])
@@ -125,7 +125,7 @@ test "a method only gets stuck if it can use up the columns that could lend" (se
 }
 
 test "unless a 10 is written whole, leaving 0s as 10s and stopping at a 0 agree" (seed: u64) {
-  for (a, b) in drawn_pairs(seed, 50) {
+  for (a, b) in drawn_operands(seed, 50) {
     (top, bottom) = (max(a, b), min(a, b))
     done =
       work(number_of(top), number_of(bottom), :single(:zeros_to_tens)) else panic("it got stuck")

@@ -1,5 +1,5 @@
 import ./habit { Habit }
-import ./helpers { different_workings, drawn_pairs, picture, problem_of, steps_of }
+import ./helpers { different_workings, drawn_operands, picture, problem_of, steps_of }
 import ./method { Method }
 import ./pencil { Page, read_words, squares_read }
 
@@ -145,7 +145,7 @@ fn Follower.follow(edit self, step: Step) {
 test "each method's words are true of the paper, and its borrows are written as they say" (
   seed: u64,
 ) {
-  for (a, b) in drawn_pairs(seed, 3) {
+  for (a, b) in drawn_operands(seed, 3) {
     for (method, steps) in different_workings(problem_of(a, :minus, b)) {
       var follower = Follower { page: Page.stacked(max(a, b), "−", min(a, b)), method }
       for at in 0..steps.size - 1 {

@@ -1,5 +1,5 @@
 import ./fake_screen {
-  Screen, down, end, erase_line, escape, home, left, panel_rows, right, squeezed, up,
+  Screen, down, end, erase_line, escape, home, left, panel_rows, paste, right, squeezed, up,
 }
 import ./habit { Habit }
 import ./helpers { entry_of }
@@ -517,13 +517,13 @@ test "no keys or clicks lose the selection" (choices: List<u8>) {
 
 test "a paste starts a new problem, and its letters aren't commands" {
   var screen = Screen {}
-  expect screen.press("s\x1b[200~17 / 5 = 3 r 2 dq\n\x1b[201~").contains("17 / 5 = 3 r 2 dq")
+  expect screen.press("s" + paste("17 / 5 = 3 r 2 dq\n")).contains("17 / 5 = 3 r 2 dq")
   expect screen.app.entries.size == 8 and not screen.session.has_quit()
 }
 
 test "a paste of two problems is joined into one line, and refused until one is deleted" {
   var screen = Screen {}
-  refused = screen.press("\x1b[200~52 - 38 = 26\n47 x 36 = 1452\x1b[201~\r")
+  refused = screen.press(paste("52 - 38 = 26\n47 x 36 = 1452") + "\r")
   expect panel_rows(refused, "Add") == [
     "52 - 38 = 26 47 x 36 = 1452",
     "Use whole numbers only: two for the problem, and one for the answer.",
