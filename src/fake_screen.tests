@@ -40,6 +40,12 @@ pub fn Screen.wait(edit self, seconds: Int) -> Text {
   @text()
 }
 
+// What a new program shows after these keys.
+pub fn screen_after(keys: Str) -> Text {
+  var screen = Screen {}
+  screen.press(keys)
+}
+
 // Leaves one space between words, and none at the ends.
 pub fn squeezed(text: Str) -> Text { text.words().list().join(" ") }
 
@@ -49,4 +55,20 @@ pub fn panel_rows(screen: Str, title: Str) -> List<Text> {
   inside.lines()[1..]
     .map(line => squeezed(line.replace("│", "").replace("┃", "")))
     .filter(row => not row.is_empty())
+}
+
+// What can be seen of the list of habits.
+pub fn suggestion_rows(screen: Str) -> List<Text> { panel_rows(screen, "Habits") }
+
+pub fn has_row(screen: Str, words: Str) -> Bool {
+  screen.lines().any(line => squeezed(line).contains(words))
+}
+
+// A replay's line with the step number, above one line of help for the keys.
+pub fn status_of(screen: Str) -> Text { squeezed(screen.lines().last_items(2)[0]) }
+
+pub fn part_of_line(line: Str, from: Size, count: Size) -> Text {
+  var text = ""
+  for letter in line.char_list()[from..from + count] { text.push_char(letter) }
+  text.trim_end()
 }

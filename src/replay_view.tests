@@ -1,6 +1,6 @@
 // Compares the second screen with a plain model of its keys, on problems of each operation.
 import random
-import ./fake_screen { Screen, down, end, home, left, paste, right, squeezed, up }
+import ./fake_screen { Screen, down, end, home, left, part_of_line, paste, right, squeezed, up }
 import ./habit { Habit }
 import ./helpers { drawn_questions, problem_for, working_of }
 import ./method { Method }
@@ -130,12 +130,6 @@ fn check_screen(text: Str, model: Model) {
   }
 }
 
-fn part_of_line(line: Str, from: Size, count: Size) -> Text {
-  var text = ""
-  for letter in line.char_list()[from..from + count] { text.push_char(letter) }
-  text.trim_end()
-}
-
 // Types a problem, and opens its replay.
 fn open(question: Question, written: Str) -> (Screen, Model) {
   var screen = Screen { session: ui.Session.new((screen_width, screen_height)) }
@@ -232,22 +226,6 @@ fn play_to_parting(question: Question, method: Method) {
 
   for key in ["c", end] { press_both(key, edit screen, edit model) }
   expect screen.text().contains("That gives {written}.")
-}
-
-// The first row under the problem, on each side of a division's replay at 80 by 24.
-fn rows_under_problem(screen: Str) -> List<Text> {
-  [2, 42].map(from => squeezed(part_of_line(screen.lines()[6], from, 36)))
-}
-
-test "each side scrolls from where it stands, and stops at its own edge" {
-  var screen = Screen {}
-  start = screen.press("987654 / 7 = 111000\r\r\r{end}c{end}{left}")
-  expect start.contains("Step 23 of 24.") and rows_under_problem(start) == ["− 2 8", "− 7"]
-  expect screen.press(">") == start
-  expect rows_under_problem(screen.press(up)) == ["2 8", "− 7"]
-  expect rows_under_problem(screen.press(down)) == ["− 2 8", "──"]
-  expect rows_under_problem(screen.press(down)) == ["− 2 8", "2 8"]
-  expect screen.frame().runs()[6].any(run => run.style.strike and run.text == "2")
 }
 
 // A side's place on a screen that may be too small for its paper.
