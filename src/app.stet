@@ -50,7 +50,7 @@ pub fn App.start_changing(edit self) {
 // Returns whether a problem was added or replaced. After a new one the line stays open for the
 // next, until a blank one ends it.
 pub fn App.submit(edit self) -> Bool {
-  // A line that can be read is put in its place.
+  // A line that can be read is put in its place, and no other problem is lost, moved or changed.
   claim if old @draft is some(line)
       and not typed_line.is_blank(line.text)
       and entry_of(line.text) returns typed {
@@ -68,12 +68,6 @@ pub fn App.submit(edit self) -> Bool {
       and not typed_line.is_blank(line.text)
       and entry_of(line.text) returns _)
   claim result or @entries == old @entries
-
-  // Whatever the line is, no other problem is lost, moved or changed.
-  claim (old @entries).size <= @entries.size
-  claim every index, entry in old @entries {
-    @entries[index] == entry or (old @draft)?.replacing == index
-  }
 
   edit draft = @draft else return false
   if typed_line.is_blank(draft.text) {

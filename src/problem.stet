@@ -93,7 +93,6 @@ pub fn Problem.answer(self, method: Method) -> Answer? { (try @work(method)).ans
 // A child may leave off zeros that don't change the answer, but any that they did write have to
 // suit the method too: 02 for 80 ÷ 4 doesn't come of leaving 0s out.
 pub fn Problem.reproduces(self, method: Method, written: WrittenAnswer) -> Bool {
-  claim if result { @answer(method) == written.answer() }
   claim if written.is_plain() and @answer(method) == written.answer() { result }
   claim result
     == (@work(method) is some(done)

@@ -155,11 +155,10 @@ pub fn Viewing.choose_next(edit self) {
     none => @choice == if @findings.is_empty() { none } else { some(0) }
   }
 
-  claim @replay.at == min(old @replay.at, @replay.parting else @replay.last())
   claim not @is_playing and @scrolls.is_empty()
 
   // A parent is never moved on to a later step, nor beyond the one where the habit first shows.
-  claim @replay.at <= old @replay.at and not @replay.is_past_parting()
+  claim @replay.at == min(old @replay.at, @replay.parting else @replay.last())
 
   step = @replay.at
   @is_playing = false
