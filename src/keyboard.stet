@@ -19,14 +19,26 @@ pub Keyboard is ScreenIo {
   }
 }
 
-// If a key follows two Escs, the second stays with it, since it may be Alt with a command's letter.
+// Rewrites a burst of keys so that no Esc in a run of them is read as a press of Esc alone:
+//
+//     Esc Esc        becomes  Alt-Esc
+//     Esc Esc Esc    becomes  Alt-Esc, Alt-Esc
+//     Esc Esc q      becomes  Alt-Esc, Esc q (which is Alt-Q)
+//
+// Alt-Esc does nothing, so one too many does no harm.
 fn with_alt_escapes(keys: [u8]) -> List<u8> {
   var passed = List<u8>()
   for at, byte in keys {
     match keys[at..] {
-      ['\x1b', '\x1b', '[' | 'O', ..] => passed.push(byte)  // This may be Alt and an arrow.
-      ['\x1b', '\x1b', ..] => passed.extend(alt_escape)
-      ['\x1b'] if keys.ends_with("\x1b\x1b") => {}
+      // The second Esc begins a key such as an arrow, and the library reads the first as its Alt.
+      ['\x1b', '\x1b', '[' | 'O', ..] => passed.push(byte)
+
+      // These two end the burst, so Alt-Esc replaces both. The second alone would close the line.
+      ['\x1b', '\x1b'] => return passed + alt_escape.bytes
+
+      // Alt-Esc replaces only the first. The second may be the next key's Alt, and without it a q
+      // or a d could be taken for a command.
+      ['\x1b', '\x1b', _, ..] => passed.extend(alt_escape)
       else => passed.push(byte)
     }
   }
