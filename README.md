@@ -146,9 +146,9 @@ they take the terminal library's word for which key was pressed.
   follow the order of src/habit.stet.
 
 ### The list
-- Entering a line that can be read adds its problem, or replaces the one that the line was opened
-  for. Deleting removes the selected problem. Neither loses or changes any other, and a line that's
-  refused changes no problem at all.
+- Entering a line that can be read adds its problem, or replaces the one being changed. Deleting
+  removes the selected problem. Neither loses or changes any other, and a line that's refused changes
+  no problem at all.
 - Whichever key changes the list, the habits are told to scroll to their top.
 
 ### Replays
