@@ -21,8 +21,10 @@ pub type Viewing {
   scrolls: Map<Side, Scroll> = Map(),
 }
   claim every found in @findings { @entry.is_explained_by(found.method) }
-  claim if @choice is some(at) { at < @findings.size }
-  claim is_replay_of(@replay, @entry.problem, chosen(@findings, @choice))
+  claim match @choice {
+    some(at) => at < @findings.size and is_replay_of(@replay, @entry.problem, @findings[at])
+    none => is_replay_of(@replay, @entry.problem, none)
+  }
 
 // The replay has the problem's right working, and beside it the finding's, or else nothing.
 pub spec fn is_replay_of(replay: Replay, problem: Problem, finding: Finding?) -> Bool {
